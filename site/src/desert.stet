@@ -1,0 +1,76 @@
+// The land that the convoy drives over: its squares, and what each costs to enter.
+
+pub table Direction | label: Str | dx: Int | dy: Int {
+  north             | "North"    | 0       | -1
+  east              | "East"     | 1       | 0
+  south             | "South"    | 0       | 1
+  west              | "West"     | -1      | 0
+}
+
+// The north-west corner is (0, 0).
+pub data Square { x: Int, y: Int }
+
+pub fn Square.toward(self, direction: Direction) -> Square {
+  Square { x: @x + direction.dx, y: @y + direction.dy }
+}
+
+const column_letters = "ABCDEFGHIJKLMNOPQRSTUVWXYZ"
+
+pub fn column_name(x: Int) -> Text { column_letters[x..x + 1] }
+
+// The name that the map's margins give it, such as "C4".
+pub fn Square.name(self) -> Text { "{column_name(@x)}{@y + 1}" }
+
+// The cost is in cans. Depots and the outpost each fly a marker, so trucks stop there too.
+pub table Ground | symbol: Char | cost: Int | has_marker: Bool {
+  gravel         | '.'          | 1         | false
+  sand           | '~'          | 2         | false
+  ridge          | '#'          | 0         | false
+  marker         | '!'          | 1         | true
+  depot          | 'D'          | 1         | true
+  outpost        | 'O'          | 1         | true
+}
+
+claim Ground.sand.cost > Ground.gravel.cost
+claim every ground: Ground { ground == :ridge or ground.cost >= 1 }
+
+pub data Desert { rows: List<List<Ground>> }
+
+// Reads a map that has a line of symbols for each row.
+pub fn Desert.parse(drawing: Str) -> Desert? {
+  var rows = List<List<Ground>>()
+  for line in drawing.lines() {
+    var row = List<Ground>()
+    for symbol in line.chars {
+      row.push(try Ground.all.first_where(ground => ground.symbol == symbol))
+    }
+
+    rows.push(row)
+  }
+
+  width = (try rows.first()).size
+  if width > column_letters.size or rows.any(row => row.size != width) { return none }
+  Desert { rows }
+}
+
+pub fn Desert.width(self) -> Int { @rows.first()?.size else 0 }
+
+pub fn Desert.height(self) -> Int { @rows.size }
+
+// Everything beyond the map's edge is ridge.
+pub fn Desert.ground_at(self, square: Square) -> Ground {
+  is_inside = 0 <= square.y < @rows.size and 0 <= square.x < @rows[square.y].size
+  if is_inside { @rows[square.y][square.x] } else { :ridge }
+}
+
+// The squares that have this ground, in reading order.
+pub fn Desert.squares_of(self, wanted: Ground) -> List<Square> {
+  var squares = List<Square>()
+  for y, row in @rows {
+    for x, ground in row {
+      if ground == wanted { squares.push(Square { x, y }) }
+    }
+  }
+
+  squares
+}
