@@ -114,8 +114,14 @@ pub fn Convoy.meeting_places(self, way: Direction) -> Places {
 }
 
 fn Convoy.front_of_queue(self, square: Square, way: Direction) -> Square {
+  decreases @places.count(place => is_ahead(place, square, way))
+
   next = square.toward(way)
   if @is_blocking(next) { @front_of_queue(next, way) } else { square }
+}
+
+spec fn is_ahead(place: Square, square: Square, way: Direction) -> Bool {
+  (place.x - square.x) * way.dx + (place.y - square.y) * way.dy > 0
 }
 
 // The convoy after the trucks that stopped together, heading this way, have evened out their tanks.

@@ -1,0 +1,62 @@
+// One order, from the call on the radio until the fuel has been shared.
+import ./convoy { Convoy, Halt }
+import ./desert { Desert, Direction }
+import ./sharing { truck_count }
+
+pub type Leg {
+  pub readonly way: Direction,
+  pub readonly start: Convoy,
+  pub readonly steps: List<Convoy>,  // The convoy after each square of the drive.
+  pub readonly stopped: Convoy,      // Every truck has halted, but none has shared yet.
+  pub readonly end: Convoy,
+}
+
+pub fn Leg.new(desert: Desert, start: Convoy, way: Direction) -> Leg {
+  claim terminates
+
+  // No fuel is issued or written off on the road.
+  claim result.end.issued == start.issued
+  claim every step in result.steps { step.issued == start.issued }
+
+  // The drive goes on for as long as any truck can, and only then is fuel shared.
+  claim result.stopped.rolled(desert, way, result.steps.is_empty()).places == result.stopped.places
+  claim result.end == result.stopped.shared(way)
+
+  // Nobody is driven into a ridge, and an empty truck stays where it is.
+  claim every truck in 0..truck_count { is_unharmed(desert, start, result.end, truck) }
+
+  var steps = List<Convoy>(), stopped = start
+  loop {
+    decreases stopped.tanks.sum()
+    invariant stopped.issued == start.issued
+    invariant every step in steps { step.issued == start.issued }
+    invariant every truck in 0..truck_count { is_unharmed(desert, start, stopped, truck) }
+    invariant every truck in 0..truck_count { stopped.tanks[truck] <= start.tanks[truck] }
+
+    next = stopped.rolled(desert, way, steps.is_empty())
+    if next.burned == stopped.burned { break }
+    stopped = next
+    steps.push(next)
+  }
+
+  Leg { way, start, steps, stopped, end: stopped.shared(way) }
+}
+
+spec fn is_unharmed(desert: Desert, before: Convoy, after: Convoy, truck: Int) -> Bool {
+  after.places[truck] == before.places[truck]
+    or (before.tanks[truck] > 0 and desert.ground_at(after.places[truck]) != :ridge)
+}
+
+// Whether the order moved no truck and no fuel.
+pub fn Leg.is_idle(self) -> Bool { @steps.is_empty() and not @has_sharing() }
+
+pub fn Leg.has_sharing(self) -> Bool { @end.tanks != @stopped.tanks }
+
+pub fn Leg.burned(self) -> Int { @end.burned - @start.burned }
+
+// The cans that a truck was given when the tanks were evened out. It's negative for a giver.
+pub fn Leg.gain(self, truck: Int) -> Int { @end.tanks[truck] - @stopped.tanks[truck] }
+
+pub fn Leg.halt(self, desert: Desert, truck: Int) -> Halt {
+  @stopped.halt(desert, truck, @way, @steps.is_empty()) else panic("every truck has halted")
+}

@@ -1,0 +1,101 @@
+import ./desert { Ground, Square }
+import ./fixtures { columns_of, convoy_along, desert_of }
+import ./sharing { Tanks }
+
+test "trucks drive until a ridge, a marker or the map's edge" {
+  leg = Leg(desert_of("..#..!.D.O.."), convoy_along([0, 3, 5, 7, 9], [9; 5]), :east)
+  expect columns_of(leg.end) == [1, 5, 7, 9, 11]
+  expect leg.end.tanks == [8, 7, 7, 7, 7]
+  expect leg.steps.size == 2 and leg.burned() == 9 and not leg.has_sharing()
+}
+
+test "a truck that passes a parked one doesn't share with it" {
+  leg = Leg(desert_of("..~.#."), convoy_along([0, 1, 5, 5, 5], [9, 1, 1, 1, 1]), :east)
+  expect columns_of(leg.end) == [3, 1, 5, 5, 5]
+  expect leg.end.tanks == [5, 1, 1, 1, 1]
+}
+
+test "a truck that runs dry stops the one behind it, which helps it" {
+  leg = Leg(desert_of("......#."), convoy_along([2, 0, 7, 7, 7], [1, 9, 1, 1, 1]), :east)
+  expect columns_of(leg.end) == [3, 2, 7, 7, 7]
+  expect leg.stopped.tanks == [0, 7, 1, 1, 1]
+  expect leg.end.tanks == [4, 3, 1, 1, 1]
+  expect (leg.gain(0), leg.gain(1)) == (4, -4)
+}
+
+test "an order that only passes fuel isn't idle" {
+  trucks = convoy_along([0, 0, 0, 0, 1], [3, 3, 3, 3, 0])
+  expect not Leg(desert_of(".."), trucks, :east).is_idle()
+  expect Leg(desert_of(".."), trucks, :west).is_idle()
+}
+
+type Column = Int where 0 <= it < 5
+type Row = Int where 0 <= it < 2
+type FewCans = Int where 0 <= it < 12
+data Start { x: Column, y: Row, fuel: FewCans }
+data PlainTruck { at: Square, fuel: Int, is_rolling: Bool = true }
+
+// The plain model keeps a flag for each truck that's still rolling.
+fn drive_plainly(land: Desert, edit trucks: List<PlainTruck>, way: Direction) {
+  for edit truck in trucks { truck.is_rolling = true }
+  while trucks.any(truck => truck.is_rolling) {
+    wrecks = trucks.filter(truck => truck.fuel == 0).map(truck => truck.at)
+    for edit truck in trucks {
+      next = truck.at.toward(way)
+      ground = land.ground_at(next)
+      price = if ground == :sand { 2 } else { 1 }
+      if ground == :ridge or wrecks.has(next) or truck.fuel < price { truck.is_rolling = false }
+      if not truck.is_rolling { continue }
+      truck = PlainTruck {
+        at: next,
+        fuel: truck.fuel - price,
+        is_rolling: ground is :sand | :gravel,
+      }
+    }
+  }
+}
+
+// It joins trucks into groups pair by pair, and deals out each group's fuel a can at a time.
+fn share_plainly(edit trucks: List<PlainTruck>, way: Direction) {
+  var groups: List<Int> = [0, 1, 2, 3, 4]
+  for a, one in trucks {
+    for b, other in trucks {
+      if one.at == other.at or (other.fuel == 0 and one.at.toward(way) == other.at) {
+        (kept, merged) = (groups[a], groups[b])
+        groups = groups.map(group => if group == merged { kept } else { group })
+      }
+    }
+  }
+
+  for group in 0..5 {
+    members = [0, 1, 2, 3, 4].filter(truck => groups[truck] == group)
+    pool = members.sum(truck => trucks[truck].fuel)
+    for truck in members { trucks[truck].fuel = 0 }
+    for can in 0..pool { trucks[members[can % members.size]].fuel += 1 }
+  }
+}
+
+test "a run of orders matches a plain model" (
+  grounds: [Ground; 10],
+  starts: [Start; 5],
+  orders: List<Direction>,
+) {
+  land = Desert { rows: [grounds[..5], grounds[5..]] }
+  var plain =
+    starts.map(start => PlainTruck { at: Square { x: start.x, y: start.y }, fuel: start.fuel })
+  var places = [Square { x: 0, y: 0 }; 5], tanks: Tanks = [0; 5]
+  for i, truck in plain {
+    places[i] = truck.at
+    tanks[i] = truck.fuel
+  }
+
+  var trucks = Convoy(places, tanks)
+  for way in orders {
+    trucks = Leg(land, trucks, way).end
+    drive_plainly(land, edit plain, way)
+    share_plainly(edit plain, way)
+    for i, truck in plain {
+      expect trucks.places[i] == truck.at and trucks.tanks[i] == truck.fuel
+    }
+  }
+}
