@@ -1,0 +1,42 @@
+// Finds the fewest orders that win from any position. Hints and pars both come from here.
+import ./convoy { Convoy }
+import ./desert { Desert, Direction }
+import ./leg { Leg }
+
+pub type Search = found(List<Direction>) | hopeless | gave_up
+
+// How the search first came to a position: by this order, from the visit at that index.
+data Link { from: Int, way: Direction }
+data Visit { trucks: Convoy, link: Link? }
+
+// Searches breadth first, and gives up once it has seen more than `limit` positions.
+pub fn solve(land: Desert, start: Convoy, limit: Int = 150_000) -> Search {
+  if start.has_won(land) { return :found([]) }
+
+  var visits: List<Visit> = [Visit { trucks: start, link: none }]
+  var seen = Set.of([start]), from = 0
+  while from < visits.size {
+    if visits.size > limit { return :gave_up }
+    for way in Direction.all {
+      trucks = Leg(land, visits[from].trucks, way).end
+      if seen.has(trucks) { continue }
+      seen.add(trucks)
+      visits.push(Visit { trucks, link: Link { from, way } })
+      if trucks.has_won(land) { return :found(orders_to_last(visits)) }
+    }
+
+    from += 1
+  }
+
+  :hopeless
+}
+
+fn orders_to_last(visits: [Visit]) -> List<Direction> {
+  var orders = List<Direction>(), at = visits.size - 1
+  while visits[at].link is some(link) {
+    orders.push(link.way)
+    at = link.from
+  }
+
+  orders.reversed()
+}
