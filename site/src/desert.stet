@@ -21,6 +21,11 @@ pub fn column_name(x: Int) -> Text { column_letters[x..x + 1] }
 // The name that the map's margins give it, such as "C4".
 pub fn Square.name(self) -> Text { "{column_name(@x)}{@y + 1}" }
 
+pub fn Square.parse(name: Str) -> Square? {
+  x = try column_letters.bytes.find(try name.bytes.first())
+  Square { x, y: (try name[1..].to_int()) - 1 }
+}
+
 // The cost is in cans. Depots and the outpost each fly a marker, so trucks stop there too.
 pub table Ground | symbol: Char | cost: Int | has_marker: Bool {
   gravel         | '.'          | 1         | false

@@ -17,3 +17,5 @@ test "a ridge runs all round the map" {
 
 expect Direction.all.map(way => Square { x: 1, y: 1 }.toward(way).name())
   == ["B1", "C2", "B3", "A2"]
+
+expect Square.parse("C4") == Square { x: 2, y: 3 }

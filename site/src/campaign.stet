@@ -1,0 +1,191 @@
+// The twelve routes of the mail run, from the easiest to the hardest.
+import ./desert { Desert }
+import ./route { Route }
+
+fn chart(title: Str, briefing: Str, par: Int, trucks: Str, map: Str) -> Route {
+  land = Desert.parse(map) else panic("a route's map can't be read")
+  start = route.parse_convoy(trucks) else panic("a route's trucks can't be read")
+  id = title.lower_ascii().replace("'", "").replace(" ", "-")
+  Route { id, title, briefing, land, start, par }
+}
+
+pub const routes: List<Route> = [
+  chart(
+    "Radio Check",
+    "One order moves all five trucks, each until it meets a ridge. Get any one of them to "
+      + "the outpost, and then bring them all to the depot.",
+    par: 3,
+    trucks: "C2:24 E5:3 A2:13 B4:18 A1:16",
+    map: """
+      ......O
+      ....##.
+      ###.#..
+      #......
+      D......
+      """,
+  ),
+  chart(
+    "Flagged Down",
+    "A marker stops every truck that reaches it. Trucks that stop on one square even out "
+      + "their tanks, and Four won't get far without that.",
+    par: 4,
+    trucks: "B2:17 F5:16 C4:24 B4:5 E5:10",
+    map: """
+      #...#.O
+      #......
+      #...!..
+      #......
+      ##D....
+      """,
+  ),
+  chart(
+    "Soft Going",
+    "Gravel costs one can a square, and sand costs two. A truck stops short of any square "
+      + "that it can't pay for.",
+    par: 5,
+    trucks: "C1:11 C3:20 A3:19 B5:12 A1:22",
+    map: """
+      .#....O
+      ~~##.#.
+      ~~~~~..
+      D.....!
+      ....###
+      """,
+  ),
+  chart(
+    "Three Is Dry",
+    "An empty truck blocks the road. Drive another up to it, and they'll split their fuel "
+      + "and go on together.",
+    par: 6,
+    trucks: "A2:24 C5:13 D1:0 A4:20 E1:24",
+    map: """
+      D.....#
+      .~~....
+      .~~##..
+      ..###..
+      ...!#.O
+      """,
+  ),
+  chart(
+    "The Two Canyons",
+    "Four has five cans and a long way to go. Find it some company before you think about "
+      + "the mail.",
+    par: 7,
+    trucks: "B4:20 H2:24 C3:22 F3:5 B6:13",
+    map: """
+      O...~.##
+      #..#~...
+      #...#~~.
+      #.#.#~~.
+      ~~.!....
+      ~..#...D
+      """,
+  ),
+  chart(
+    "Behind the Wall",
+    "The outpost has one way in. Send the truck that's nearest, and keep the others from "
+      + "burning the fuel for home.",
+    par: 8,
+    trucks: "A3:24 C1:10 B5:9 D3:15 F2:21",
+    map: """
+      D~....##
+      .~..#..!
+      .~~.#...
+      .~~.#~~.
+      ..#.#...
+      ..#.!##O
+      """,
+  ),
+  chart(
+    "Either Door",
+    "There are two depots here, and either one is home. The convoy doesn't have to finish "
+      + "together.",
+    par: 9,
+    trucks: "E2:24 C1:17 D2:9 D1:15 B4:19",
+    map: """
+      D..~~~~#
+      ...~..~#
+      #...!.~.
+      #..##~~.
+      ...##..O
+      D.~!#..#
+      """,
+  ),
+  chart(
+    "Jump Start",
+    "Two trucks are dry before the day begins, and the other three carry all the fuel that "
+      + "there is.",
+    par: 10,
+    trucks: "G4:20 H6:0 F5:0 G3:24 H4:22",
+    map: """
+      #.###..#
+      .......#
+      O.#!..~.
+      #.#.~~~.
+      #!..~~~.
+      .....~D.
+      """,
+  ),
+  chart(
+    "The Sand Sea",
+    "Dunes lie across every road. Sometimes the cheapest place for a truck is against a "
+      + "ridge, going nowhere.",
+    par: 11,
+    trucks: "A2:22 D2:21 A4:7 B3:12 G3:23",
+    map: """
+      ..#.####O
+      ..#.~~~~.
+      .~~.~~.~.
+      ~~.~~..~~
+      ~..~###!~
+      #..~~!..#
+      D...~~.##
+      """,
+  ),
+  chart(
+    "Smugglers' Gap",
+    "Three ran dry within sight of home. The outpost is on the other side of the range.",
+    par: 12,
+    trucks: "I6:24 C3:24 H2:0 I5:15 E5:23",
+    map: """
+      .....~~.D
+      .###.....
+      ....~!#..
+      ~!.#~##D.
+      ~.~#~#...
+      ~.~~~#...
+      .O##.#!..
+      """,
+  ),
+  chart(
+    "Dead Reckoning",
+    "A truck that runs dry isn't lost. In the right place, it's the only thing that will "
+      + "stop the others.",
+    par: 14,
+    trucks: "H7:24 B5:16 B3:13 C5:24 B7:9",
+    map: """
+      ~~##...O#
+      ......#..
+      ..~~~~..#
+      ..~#!.###
+      .~~~...#.
+      .~~.#!#.!
+      D.......#
+      """,
+  ),
+  chart(
+    "The Last Post",
+    "With fuel to spare, this would take four orders. You don't have fuel to spare.",
+    par: 16,
+    trucks: "E7:20 F7:24 H2:0 D3:16 E3:24",
+    map: """
+      !.......D
+      ..~~##~~.
+      .....#~~.
+      ...##..!#
+      O~.~~~...
+      #~..~##..
+      ##..~~!##
+      """,
+  ),
+]
