@@ -1,6 +1,7 @@
 // Small deserts and convoys for the tests of the rules.
 import ./convoy { Convoy }
 import ./desert { Desert, Square }
+import ./route { Route }
 import ./sharing { Tanks }
 
 pub fn desert_of(drawing: Str) -> Desert { Desert.parse(drawing) else panic("it's a bad map") }
@@ -13,3 +14,7 @@ pub fn convoy_along(columns: [Int; 5], tanks: Tanks) -> Convoy {
 }
 
 pub fn columns_of(trucks: Convoy) -> List<Int> { trucks.places.map(place => place.x) }
+
+pub fn route_of(drawing: Str, start: Convoy) -> Route {
+  Route { id: "test", title: "Test", briefing: "", land: desert_of(drawing), start, par: 2 }
+}
