@@ -1,6 +1,23 @@
-import ./campaign
+// The page's frame, and where each of its parts goes.
+import site
+import ./game
 import ./map/board { Board }
+import ./panels/radio { Radio }
+
+const config = site.Config { base: "./" }
 
 view Page() {
-  <main class="flow"><Board land={campaign.routes[2].land}/></main>
+  <div class="page dark">
+    <header>
+      <h1>"One Radio, " <em>"Five Trucks"</em></h1>
+    </header>
+    <main>
+      <div class="briefing">
+        <h2>{game.route.title}</h2>
+        <p>{game.route.briefing}</p>
+      </div>
+      <div class="field"><Board/></div>
+      <div class="dashboard"><Radio/></div>
+    </main>
+  </div>
 }

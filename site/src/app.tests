@@ -1,9 +1,38 @@
-import test_tabs { css, open_tab }
+import test_tabs { css, open_tab, wait }
+import ./driving { drive, orders_shown, squares }
 
-test "the map has its landmarks and its sand in the right squares" with test_tabs {
+with test_tabs
+
+test "the map has its landmarks and its trucks in the right squares" {
   tab = open_tab("/")
-  expect tab.attribute(css(".outpost"), "transform") == "translate(650 50)"
-  expect tab.attribute(css(".depot"), "transform") == "translate(50 350)"
-  expect tab.attribute(css(".marker"), "transform") == "translate(650 350)"
-  expect tab.count(css(".ripples")) == 7
+  expect tab.attribute(css(".board .outpost"), "transform") == "translate(650 50)"
+  expect tab.attribute(css(".board .depot"), "transform") == "translate(50 450)"
+  expect squares(tab) == "C2 E5 A2 B4 A1"
+  expect tab.texts(css(".fuel-tag")) == ["24", "3", "13", "18", "16"]
+}
+
+test "one order sends every truck, and those that meet share" {
+  tab = open_tab("/")
+  drive(tab, "E")
+  expect squares(tab) == "D2 G5 D2 G4 G1"
+  expect tab.texts(css(".fuel-tag")) == ["16–17", "1", "13", "10"]
+  expect tab.texts(css(".tally > *")) == ["Orders 1", "Par 3"]
+  expect tab.attribute(css(".tracks:first-of-type"), "points")?.starts_with("250,150 350,150")
+    == true
+}
+
+test "orders that are given while the trucks roll are all carried out" {
+  tab = open_tab("/")
+  tab.click("East")
+  tab.click("South")
+  expect squares(tab) != "D5 G5 D5 G5 G5"
+  wait(3s)
+  expect squares(tab) == "D5 G5 D5 G5 G5" and orders_shown(tab) == "→↓"
+  expect tab.texts(css(".fuel-tag")) == ["13–14", "6–7"]
+}
+
+test "an order that moves nothing isn't counted" {
+  tab = open_tab("/")
+  drive(tab, "EE")
+  expect orders_shown(tab) == "→"
 }

@@ -3,6 +3,8 @@
 import ./desert { Desert, Direction, Square }
 import ./sharing { Cans, Places, Tanks, truck_count }
 
+pub const all_trucks: [Int; truck_count] = [0, 1, 2, 3, 4]
+
 pub type Convoy {
   pub readonly places: Places,
   pub readonly tanks: Tanks,
@@ -143,6 +145,10 @@ pub fn Convoy.shared(self, way: Direction) -> Convoy {
 spec fn are_together(convoy: Convoy, truck: Int, other: Int, way: Direction) -> Bool {
   convoy.places[truck] == convoy.places[other]
     or (convoy.places[truck].toward(way) == convoy.places[other] and convoy.tanks[other] == 0)
+}
+
+pub fn Convoy.trucks_at(self, square: Square) -> List<Int> {
+  all_trucks.filter(truck => @places[truck] == square)
 }
 
 pub fn Convoy.home_count(self, desert: Desert) -> Int {

@@ -1,7 +1,9 @@
 // The map that the game is played on.
 import ../desert { Desert }
+import ../game
 import ./geometry { full_height, full_width, margin }
 import ./terrain { Margins, Terrain }
+import ./trucks { Tracks, Trucks }
 
 // A picture of a desert, with its children drawn on top.
 pub view Chart(land: Desert, children: view(), ...svg) {
@@ -11,6 +13,14 @@ pub view Chart(land: Desert, children: view(), ...svg) {
   </svg>
 }
 
-pub view Board(land: Desert) {
-  <Chart land={land} role="img" aria-label="Map"><Margins land={land}/></Chart>
+pub view Board() {
+  live land = game.route.land
+
+  <div class="board" style.--frame-time="{game.frame_time.ms()}ms">
+    <Chart land={@land} role="img" aria-label="Map">
+      <Margins land={@land}/>
+      <Tracks film={game.film[..game.playhead]}/>
+      <Trucks frame={game.frame}/>
+    </Chart>
+  </div>
 }

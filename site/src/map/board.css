@@ -1,0 +1,8 @@
+svg { display: block; width: 100% }
+
+.board {
+  overflow: hidden;
+  border-radius: 18px;
+  box-shadow: 0 0 0 1px #ffffff22, 0 18px 50px #0008;
+  user-select: none;
+}

@@ -1,0 +1,34 @@
+.gliding { transition: translate var(--frame-time) linear }
+.turning { transition: rotate 140ms ease-out, translate 140ms ease-out, scale 140ms ease-out }
+
+.shade { fill: #2a1420; opacity: .18 }
+.wheels { fill: #26201f }
+.painted { fill: var(--truck); stroke: #26201f; stroke-width: 2; transition: fill 300ms }
+.dry .painted { fill: color-mix(in srgb, var(--truck) 30%, #99928a) }
+.glass { fill: #1f3440 }
+.lamps { stroke: #fff6c4; stroke-width: 3; stroke-linecap: round }
+.ribs { stroke: #26201f; stroke-opacity: .22; stroke-width: 2 }
+
+text { font: 800 15px var(--font-sans); text-anchor: middle }
+.numeral { fill: #1d1720; font-size: 26px }
+
+.fuel-tag { fill: #fff3dc }
+.fuel-tag rect { fill: #2a2030 }
+.fuel-tag path { fill: var(--amber) }
+.fuel-tag.dry rect { fill: #b3231c }
+
+.tracks {
+  fill: none;
+  stroke: #6b4423;
+  stroke-opacity: .12;
+  stroke-width: 20;
+  stroke-dasharray: 5 5;
+  stroke-linejoin: round;
+}
+
+.splash { fill: none; stroke: #fff; stroke-width: 7; opacity: 0; animation: splash 700ms ease-out }
+
+@keyframes splash {
+  from { opacity: 1; scale: .4 }
+  to { opacity: 0; scale: 1.2 }
+}

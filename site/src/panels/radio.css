@@ -1,0 +1,49 @@
+.radio {
+  position: relative;
+  display: grid;
+  gap: 12px;
+  padding: 14px;
+  border-radius: 18px;
+  background: linear-gradient(#5b6444, #414932);
+  box-shadow: inset 0 2px #ffffff30, inset 0 -4px #0004, 0 14px 36px #0007;
+}
+
+/* The aerial and the tuning knob. */
+.radio::before, .radio::after { content: ""; position: absolute; bottom: 100% }
+.radio::before { right: 30px; width: 11px; height: 64px; border-radius: 6px 6px 0 0; background: linear-gradient(90deg, #77747c, #35333a) }
+.radio::after { right: 64px; width: 38px; height: 14px; border-radius: 4px 4px 0 0; background: repeating-linear-gradient(90deg, #77747c 0 3px, #35333a 3px 6px) }
+
+.display {
+  display: grid;
+  gap: 7px;
+  padding: 10px 12px;
+  border-radius: 9px;
+  background: repeating-linear-gradient(#1b150b 0 2px, #20190d 2px 4px);
+  box-shadow: inset 0 2px 8px #000, 0 1px #ffffff30;
+  color: var(--amber);
+  font: 13px/1.35 var(--font-radio);
+}
+
+.tally { display: flex; justify-content: space-between; font-size: 15px; text-transform: uppercase }
+
+.orders { display: flex; flex-wrap: wrap; gap: 2px; margin: 0; padding: 0; list-style: none }
+.orders li { width: 17px; height: 18px; margin: 0; border-radius: 3px; background: #ffc45c26; text-align: center }
+.orders .given { background: var(--amber); color: #1b150b; font-weight: 700 }
+.orders .over { background: var(--alarm) }
+
+.keypad {
+  display: grid;
+  grid-template: "undo north redo" 46px "west south east" 46px / 1fr 1fr 1fr;
+  gap: 10px 8px;
+}
+
+.keypad button { height: auto; min-height: 0; padding: 0; border: 0; border-radius: 9px }
+.keypad button:active { translate: 0 2px; box-shadow: none }
+
+.order { background: #f1e4c6; color: #2a2418; box-shadow: 0 3px #8d7f5e }
+.order:hover:enabled { background: #fff7e2 }
+.order :global(svg) { width: 26px; height: 26px; fill: currentColor; rotate: var(--bearing) }
+.north { grid-area: north; --bearing: 0deg }
+.east { grid-area: east; --bearing: 90deg }
+.south { grid-area: south; --bearing: 180deg }
+.west { grid-area: west; --bearing: 270deg }
