@@ -13,7 +13,7 @@ h1 em { color: var(--amber) }
 
 main {
   display: grid;
-  grid-template: "briefing ." auto "field dashboard" auto / minmax(0, 1fr) 360px;
+  grid-template: "briefing goals" auto "field dashboard" auto / minmax(0, 1fr) 360px;
   gap: 10px 24px;
   padding-top: 10px;
 }
@@ -27,7 +27,7 @@ main {
 @media (max-width: 860px) {
   .page { max-width: 620px; padding-inline: 10px }
   h1 { font-size: 1.05rem }
-  main { grid-template: "briefing" "field" "dashboard" / minmax(0, 1fr) }
+  main { grid-template: "briefing" "goals" "field" "dashboard" / minmax(0, 1fr) }
   .briefing h2 { font-size: 1.2rem }
   .briefing p { font-size: .85rem; line-height: 1.35 }
 }

@@ -2,6 +2,8 @@
 import site
 import ./game
 import ./map/board { Board }
+import ./panels/fuel { FuelPanel }
+import ./panels/goals { Goals }
 import ./panels/radio { Radio }
 
 const config = site.Config { base: "./" }
@@ -16,8 +18,9 @@ view Page() {
         <h2>{game.route.title}</h2>
         <p>{game.route.briefing}</p>
       </div>
+      <Goals/>
       <div class="field"><Board/></div>
-      <div class="dashboard"><Radio/></div>
+      <div class="dashboard"><Radio/><FuelPanel/></div>
     </main>
   </div>
 }

@@ -29,4 +29,6 @@ fn square_of(tab: BrowserTab, number: Int) -> Text {
   "{"ABCDEFGHI"[column..column + 1]}{pixels[1] / 100 + 1}"
 }
 
+pub fn tanks(tab: BrowserTab) -> Text { tab.texts(css(".tank .amount")).join(" ") }
+
 pub fn orders_shown(tab: BrowserTab) -> Text { tab.texts(css(".orders .given")).join("") }

@@ -21,8 +21,8 @@ pub live has_won = @trip.trucks.has_won(@route.land)
 // The trucks hurry when another order is waiting.
 pub live frame_time = if @orders.size - @frame.legs_done > 1 { 60ms } else { 130ms }
 
-task roll {
-  run while @is_rolling
+action roll() {
+  skip if running
 
   while @is_rolling {
     @playhead += 1
@@ -33,4 +33,5 @@ task roll {
 pub fn send(way: Direction) {
   if @has_won or Leg(@route.land, @trip.trucks, way).is_idle() { return }
   @orders.push(way)
+  roll()
 }
