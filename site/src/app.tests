@@ -1,5 +1,5 @@
 import test_tabs { css, open_tab, wait }
-import ./driving { drive, orders_shown, squares }
+import ./driving { drive, orders_shown, radio_says, squares }
 
 with test_tabs
 
@@ -34,5 +34,15 @@ test "orders that are given while the trucks roll are all carried out" {
 test "an order that moves nothing isn't counted" {
   tab = open_tab("/")
   drive(tab, "EE")
+  expect radio_says(tab) == "Nobody can go east. That order wasn't counted."
   expect orders_shown(tab) == "→"
+}
+
+test "the drivers report once they have stopped" {
+  tab = open_tab("/")
+  tab.click("East")
+  expect radio_says(tab) == "All trucks, head east."
+  wait(2s)
+  expect radio_says(tab)
+    == "Five delivered the mail! One and Three split 33 cans. East: burned 17 cans. Over."
 }

@@ -31,4 +31,6 @@ fn square_of(tab: BrowserTab, number: Int) -> Text {
 
 pub fn tanks(tab: BrowserTab) -> Text { tab.texts(css(".tank .amount")).join(" ") }
 
+pub fn radio_says(tab: BrowserTab) -> Text { tab.texts(css(".chatter p")).join(" ") }
+
 pub fn orders_shown(tab: BrowserTab) -> Text { tab.texts(css(".orders .given")).join("") }

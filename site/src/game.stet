@@ -12,6 +12,9 @@ pub var orders = List<Direction>()
 // An order takes effect at once, and the picture catches up with it a frame at a time.
 pub var playhead = 0
 
+// The latest order, if it did nothing.
+pub var refused: Direction? = none
+
 pub live trip = Trip(@route, @orders)
 pub live film = frames.film(@route.start, @trip.legs)
 pub live frame = @film[@playhead]
@@ -31,7 +34,13 @@ action roll() {
 }
 
 pub fn send(way: Direction) {
-  if @has_won or Leg(@route.land, @trip.trucks, way).is_idle() { return }
+  if @has_won { return }
+  if Leg(@route.land, @trip.trucks, way).is_idle() {
+    @refused = way
+    return
+  }
+
+  @refused = none
   @orders.push(way)
   roll()
 }

@@ -26,6 +26,9 @@
 
 .tally { display: flex; justify-content: space-between; font-size: 15px; text-transform: uppercase }
 
+/* There is room for the longest news, so that the keys stay still under a finger. */
+.chatter { height: 4lh; overflow-y: auto; text-shadow: 0 0 8px #ffb02e66 }
+
 .orders { display: flex; flex-wrap: wrap; gap: 2px; margin: 0; padding: 0; list-style: none }
 .orders li { width: 17px; height: 18px; margin: 0; border-radius: 3px; background: #ffc45c26; text-align: center }
 .orders .given { background: var(--amber); color: #1b150b; font-weight: 700 }

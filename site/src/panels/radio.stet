@@ -1,12 +1,34 @@
 // The radio, from which the orders go out.
 import icons { Icon }
+import ../chatter
 import ../desert { Direction }
 import ../game
+
+const most_lines = 3
+const greeting: List<Text> = ["Five trucks standing by.", "Which way do we head? Over."]
+
+live transcript = latest_lines()
+
+fn latest_lines() -> List<Text> {
+  if game.refused is some(way) {
+    return ["Nobody can go {way.name}.", "That order wasn't counted."]
+  }
+
+  leg = game.trip.legs.last() else return greeting
+  if game.is_rolling { return ["All trucks, head {leg.way.name}."] }
+
+  var lines = chatter.reports(game.route.land, leg)
+  lines.truncate(most_lines)
+  lines
+}
 
 pub view Radio() {
   <section class="radio" aria-label="Radio">
     <div class="display">
       <OrderCount/>
+      <div class="chatter" role="status">
+        for i, line in @transcript key i { <p>{line}</p> }
+      </div>
     </div>
     <div class="keypad">
       for way in Direction.all { <OrderKey way={way}/> }
