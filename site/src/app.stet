@@ -1,5 +1,6 @@
 // The page's frame, and where each of its parts goes.
 import site
+import ./controls
 import ./game
 import ./map/board { Board }
 import ./panels/fuel { FuelPanel }
@@ -9,7 +10,7 @@ import ./panels/radio { Radio }
 const config = site.Config { base: "./" }
 
 view Page() {
-  <div class="page dark">
+  <div class="page dark" on.keydown={controls.press(event)}>
     <header>
       <h1>"One Radio, " <em>"Five Trucks"</em></h1>
     </header>

@@ -1,5 +1,6 @@
 // The state of the route that's being played. The orders are all that's stored: every position
 // and every tank is worked out from them.
+import extra/undo
 import ./campaign
 import ./desert { Direction }
 import ./frames
@@ -8,6 +9,7 @@ import ./trip { Trip }
 
 pub var route = campaign.routes[0]
 pub var orders = List<Direction>()
+pub var history = undo.History<List<Direction>>.new()
 
 // An order takes effect at once, and the picture catches up with it a frame at a time.
 pub var playhead = 0
@@ -41,6 +43,25 @@ pub fn send(way: Direction) {
   }
 
   @refused = none
-  @orders.push(way)
+  @history.change(edit @orders, it => it.push(way))
   roll()
+}
+
+pub fn undo_order() {
+  if @history.undo(edit @orders) { show_latest() }
+}
+
+pub fn redo_order() {
+  if @history.redo(edit @orders) { show_latest() }
+}
+
+// A restart is a step like any other, so one that was a slip can be undone.
+pub fn restart() {
+  @history.change(edit @orders, it => it.clear())
+  show_latest()
+}
+
+fn show_latest() {
+  @playhead = @film.size - 1
+  @refused = none
 }

@@ -36,7 +36,7 @@
 
 .keypad {
   display: grid;
-  grid-template: "undo north redo" 46px "west south east" 46px / 1fr 1fr 1fr;
+  grid-template: "undo north redo" 46px "west speaker east" 46px "restart south hint" 46px / 1fr 1fr 1fr;
   gap: 10px 8px;
 }
 
@@ -50,3 +50,25 @@
 .east { grid-area: east; --bearing: 90deg }
 .south { grid-area: south; --bearing: 180deg }
 .west { grid-area: west; --bearing: 270deg }
+
+.aside { margin: 6px 8px; background: #2b3121; color: #ece6cf; font-size: 13px; box-shadow: 0 2px #171b11 }
+.aside:hover:enabled { background: #353d29 }
+.undo { grid-area: undo }
+.redo { grid-area: redo }
+.restart { grid-area: restart }
+
+.speaker {
+  grid-area: speaker;
+  place-self: center;
+  width: 80px;
+  height: 40px;
+  background: radial-gradient(currentColor 2px, transparent 2.6px) 0 0 / 8px 8px;
+  color: #20251a;
+  transition: color 150ms;
+}
+
+.on-air { color: var(--amber) }
+
+@media (max-width: 860px) {
+  .radio::before, .radio::after { content: none }
+}

@@ -30,9 +30,7 @@ pub view Radio() {
         for i, line in @transcript key i { <p>{line}</p> }
       </div>
     </div>
-    <div class="keypad">
-      for way in Direction.all { <OrderKey way={way}/> }
-    </div>
+    <Keypad/>
   </section>
 }
 
@@ -51,6 +49,22 @@ view OrderCount() {
     }
     for i in game.orders.size..game.route.par key i { <li aria-hidden="true"></li> }
   </ol>
+}
+
+view Keypad() {
+  <div class="keypad">
+    for way in Direction.all { <OrderKey way={way}/> }
+    <button class="aside undo" disabled={not game.history.can_undo()} on.click={game.undo_order()}>
+      <Icon name={icons.undo_2}/>"Undo"
+    </button>
+    <button class="aside redo" disabled={not game.history.can_redo()} on.click={game.redo_order()}>
+      <Icon name={icons.redo_2}/>"Redo"
+    </button>
+    <button class="aside restart" disabled={game.orders.is_empty()} on.click={game.restart()}>
+      <Icon name={icons.rotate_ccw}/>"Restart"
+    </button>
+    <div class="speaker" class.on-air={game.is_rolling}></div>
+  </div>
 }
 
 view OrderKey(way: Direction) {

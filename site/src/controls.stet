@@ -1,0 +1,29 @@
+// The keyboard. One list of commands feeds both the keys and the help sheet.
+import widgets/shortcuts { Command }
+import ./desert { Direction }
+import ./game
+
+pub type Control = send(Direction) | undo | redo | restart
+
+pub const commands: List<Command<Control>> = [
+  Command { id: :send(:north), label: "Drive north", keys: "up" },
+  Command { id: :send(:east), label: "Drive east", keys: "right" },
+  Command { id: :send(:south), label: "Drive south", keys: "down" },
+  Command { id: :send(:west), label: "Drive west", keys: "left" },
+  Command { id: :undo, label: "Undo", keys: "z" },
+  Command { id: :redo, label: "Redo", keys: "y" },
+  Command { id: :restart, label: "Restart", keys: "r" },
+]
+
+var listener = shortcuts.Listener()
+
+pub fn press(event: KeyEvent) {
+  control = @listener.press(event, commands) else return
+  match control {
+    // A key that's held a moment too long mustn't send the trucks on past a marker.
+    :send(way) => if not event.repeat { game.send(way) }
+    :undo => game.undo_order()
+    :redo => game.redo_order()
+    :restart => game.restart()
+  }
+}
