@@ -3,13 +3,18 @@ import widgets/shortcuts { Command }
 import ./desert { Direction }
 import ./game
 
-pub type Control = send(Direction) | undo | redo | restart
+pub type Control = send(Direction) | aim(Direction?) | undo | redo | restart
 
 pub const commands: List<Command<Control>> = [
   Command { id: :send(:north), label: "Drive north", keys: "up" },
   Command { id: :send(:east), label: "Drive east", keys: "right" },
   Command { id: :send(:south), label: "Drive south", keys: "down" },
   Command { id: :send(:west), label: "Drive west", keys: "left" },
+  Command { id: :aim(:north), label: "Look north", keys: "shift+up" },
+  Command { id: :aim(:east), label: "Look east", keys: "shift+right" },
+  Command { id: :aim(:south), label: "Look south", keys: "shift+down" },
+  Command { id: :aim(:west), label: "Look west", keys: "shift+left" },
+  Command { id: :aim(none), label: "Stop looking", keys: "escape" },
   Command { id: :undo, label: "Undo", keys: "z" },
   Command { id: :redo, label: "Redo", keys: "y" },
   Command { id: :restart, label: "Restart", keys: "r" },
@@ -22,6 +27,7 @@ pub fn press(event: KeyEvent) {
   match control {
     // A key that's held a moment too long mustn't send the trucks on past a marker.
     :send(way) => if not event.repeat { game.send(way) }
+    :aim(way) => game.take_aim(way)
     :undo => game.undo_order()
     :redo => game.redo_order()
     :restart => game.restart()

@@ -17,11 +17,17 @@ pub var playhead = 0
 // The latest order, if it did nothing.
 pub var refused: Direction? = none
 
+// The order that the player is weighing up.
+var aim: Direction? = none
+
 pub live trip = Trip(@route, @orders)
 pub live film = frames.film(@route.start, @trip.legs)
 pub live frame = @film[@playhead]
 pub live is_rolling = @playhead < @film.size - 1
 pub live has_won = @trip.trucks.has_won(@route.land)
+
+// What the order that's aimed would do.
+pub live preview: Leg? = if @is_rolling or @has_won { none } else { @aim.map(way => next_leg(way)) }
 
 // The trucks hurry when another order is waiting.
 pub live frame_time = if @orders.size - @frame.legs_done > 1 { 60ms } else { 130ms }
@@ -35,9 +41,14 @@ action roll() {
   }
 }
 
+fn next_leg(way: Direction) -> Leg { Leg(@route.land, @trip.trucks, way) }
+
+pub fn take_aim(way: Direction?) { @aim = way }
+
 pub fn send(way: Direction) {
+  @aim = none
   if @has_won { return }
-  if Leg(@route.land, @trip.trucks, way).is_idle() {
+  if next_leg(way).is_idle() {
     @refused = way
     return
   }
@@ -63,5 +74,6 @@ pub fn restart() {
 
 fn show_latest() {
   @playhead = @film.size - 1
+  @aim = none
   @refused = none
 }

@@ -5,4 +5,6 @@ svg { display: block; width: 100% }
   border-radius: 18px;
   box-shadow: 0 0 0 1px #ffffff22, 0 18px 50px #0008;
   user-select: none;
+  touch-action: pinch-zoom;
+  cursor: grab;
 }

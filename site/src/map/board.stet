@@ -2,6 +2,8 @@
 import ../desert { Desert }
 import ../game
 import ./geometry { full_height, full_width, margin }
+import ./preview { Arrows, Stops }
+import ./swipe
 import ./terrain { Margins, Terrain }
 import ./trucks { Tracks, Trucks }
 
@@ -16,11 +18,20 @@ pub view Chart(land: Desert, children: view(), ...svg) {
 pub view Board() {
   live land = game.route.land
 
-  <div class="board" style.--frame-time="{game.frame_time.ms()}ms">
+  <div
+    class="board"
+    style.--frame-time="{game.frame_time.ms()}ms"
+    on.pointerdown={swipe.press(event)}
+    on.pointermove={swipe.move(event)}
+    on.pointerup={swipe.lift(event)}
+    on.pointercancel={swipe.cancel(event)}
+  >
     <Chart land={@land} role="img" aria-label="Map">
       <Margins land={@land}/>
       <Tracks film={game.film[..game.playhead]}/>
+      if game.preview is some(leg) { <Arrows leg={leg}/> }
       <Trucks frame={game.frame}/>
+      if game.preview is some(leg) { <Stops leg={leg}/> }
     </Chart>
   </div>
 }

@@ -12,10 +12,10 @@
 text { font: 800 15px var(--font-sans); text-anchor: middle }
 .numeral { fill: #1d1720; font-size: 26px }
 
-.fuel-tag { fill: #fff3dc }
-.fuel-tag rect { fill: #2a2030 }
+.fuel-tag { fill: var(--tag-text, #fff3dc) }
+.fuel-tag rect { fill: var(--tag, #2a2030) }
 .fuel-tag path { fill: var(--amber) }
-.fuel-tag.dry rect { fill: #b3231c }
+.fuel-tag.dry { --tag: #b3231c; --tag-text: #fff }
 
 .tracks {
   fill: none;

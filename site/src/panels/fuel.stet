@@ -25,7 +25,13 @@ view Tank(truck: Int) {
     </span>
     <b class="amount">"{@cans}"</b>
     <span class="change">
-      if @gain > 0 { <ins>"+{@gain}"</ins> } else if @gain < 0 { "−{-@gain}" }
+      if game.preview is some(leg) {
+        if leg.affects(truck) { "→ {leg.end.tanks[truck]}" }
+      } else if @gain > 0 {
+        <ins>"+{@gain}"</ins>
+      } else if @gain < 0 {
+        "−{-@gain}"
+      }
     </span>
   </li>
 }

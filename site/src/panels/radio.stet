@@ -73,6 +73,8 @@ view OrderKey(way: Direction) {
     aria-label={way.label}
     disabled={game.has_won}
     on.click={game.send(way)}
+    on.pointerenter={game.take_aim(way)}
+    on.pointerleave={game.take_aim(none)}
   >
     <Icon name={icons.arrow_big_up}/>
   </button>

@@ -1,0 +1,27 @@
+import test_tabs { css, open_tab }
+import ../driving { orders_shown }
+
+with test_tabs
+
+test "a drag shows the order, and letting go sends it" {
+  (x, y, arrow) =
+    each((300.0, 230.0, "→"), (100.0, 170.0, "←"), (230.0, 300.0, "↓"), (170.0, 90.0, "↑"))
+  tab = open_tab("/")
+  tab.point_at(css(".board"), 200.0, 200.0)
+  tab.pointer_down()
+  tab.point_at(css(".board"), x, y)
+  expect tab.count(css(".arrow")) > 0 and orders_shown(tab) == ""
+  tab.pointer_up()
+  expect tab.count(css(".arrow")) == 0 and orders_shown(tab) == arrow
+}
+
+test "a click sends nothing, and nor does a drag that comes back" {
+  tab = open_tab("/")
+  tab.click(css(".board"))
+  tab.point_at(css(".board"), 200.0, 200.0)
+  tab.pointer_down()
+  tab.point_at(css(".board"), 300.0, 200.0)
+  tab.point_at(css(".board"), 205.0, 200.0)
+  tab.pointer_up()
+  expect tab.count(css(".arrow")) == 0 and orders_shown(tab) == ""
+}
