@@ -20,9 +20,7 @@ pub fn reports(land: Desert, leg: Leg) -> List<Text> {
   report(edit lines, "got help.", truck => before.tanks[truck] == 0 and after.tanks[truck] > 0)
   report(edit lines, "couldn't pay for the sand.", truck => leg.halt(land, truck) == :short_of_fuel)
   lines.append(sharing_reports(leg))
-  report(edit lines, "held at a marker.", truck => {
-    grounds[truck] == :marker and after.places[truck] != before.places[truck]
-  })
+  report(edit lines, "held at a marker.", truck => grounds[truck] == :marker and leg.moves(truck))
 
   lines.push("{leg.way.label}: burned {leg.burned().with_noun("can", "cans")}. Over.")
   lines

@@ -18,7 +18,7 @@ pub var playhead = 0
 pub var refused: Direction? = none
 
 // The order that the player is weighing up.
-var aim: Direction? = none
+pub var aim: Direction? = none
 
 pub live trip = Trip(@route, @orders)
 pub live film = frames.film(@route.start, @trip.legs)

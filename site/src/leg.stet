@@ -57,8 +57,10 @@ pub fn Leg.burned(self) -> Int { @end.burned - @start.burned }
 // The cans that a truck was given when the tanks were evened out. It's negative for a giver.
 pub fn Leg.gain(self, truck: Int) -> Int { @end.tanks[truck] - @stopped.tanks[truck] }
 
+pub fn Leg.moves(self, truck: Int) -> Bool { @end.places[truck] != @start.places[truck] }
+
 pub fn Leg.affects(self, truck: Int) -> Bool {
-  @end.places[truck] != @start.places[truck] or @end.tanks[truck] != @start.tanks[truck]
+  @moves(truck) or @end.tanks[truck] != @start.tanks[truck]
 }
 
 pub fn Leg.halt(self, desert: Desert, truck: Int) -> Halt {

@@ -1,19 +1,24 @@
 // Draws what an order would do: where each truck would stop, and the fuel that it would have.
+import ../convoy { all_trucks }
 import ../frames { angle_of }
 import ../leg { Leg }
-import ../sharing { truck_count }
 import ./geometry { center }
 import ./terrain { At }
 import ./trucks { FuelTag }
 
+// Trucks that drive along one row or column each get a lane, so that their arrows can be told
+// apart.
+fn lane_of(leg: Leg, truck: Int) -> Int {
+  roads = leg.start.places.map(place => if leg.way.dx == 0 { place.x } else { place.y })
+  traffic = all_trucks.filter(other => roads[other] == roads[truck] and leg.moves(other))
+  traffic.count(other => other < truck) * 16 - (traffic.size - 1) * 8
+}
+
 pub view Arrows(leg: Leg) {
-  for truck in 0..truck_count {
+  for truck in all_trucks if leg.moves(truck) {
     (from, to) = (center(leg.start.places[truck]), center(leg.end.places[truck]))
     length = (to.x - from.x).abs() + (to.y - from.y).abs()
-    if length == 0 { continue }
-
-    // Each truck has a lane of its own, so that arrows along one road can be told apart.
-    lane = (truck - 2) * 12
+    lane = lane_of(leg, truck)
     <path
       class="arrow truck-{truck + 1}"
       transform="translate({from.pair()}) rotate({angle_of(leg.way)})"

@@ -36,7 +36,9 @@ pub fn move(event: PointerEvent) {
 pub fn lift(event: PointerEvent) {
   @pointers.lift(event)
   (dx, dy) = @dragged.take() else return
-  if direction_of(dx, dy) is some(way) { game.send(way) }
+
+  // Escape or another key may have called the order off.
+  if direction_of(dx, dy) is some(way) and game.aim == way { game.send(way) }
 }
 
 pub fn cancel(event: PointerEvent) {

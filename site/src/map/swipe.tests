@@ -25,3 +25,13 @@ test "a click sends nothing, and nor does a drag that comes back" {
   tab.pointer_up()
   expect tab.count(css(".arrow")) == 0 and orders_shown(tab) == ""
 }
+
+test "Escape calls off a drag" {
+  tab = open_tab("/")
+  tab.point_at(css(".board"), 200.0, 200.0)
+  tab.pointer_down()
+  tab.point_at(css(".board"), 300.0, 200.0)
+  tab.press("escape")
+  tab.pointer_up()
+  expect orders_shown(tab) == ""
+}
