@@ -17,6 +17,10 @@ body { min-height: 100dvh; background: linear-gradient(#191630, #2d1e3c 55%, #54
 p { margin: 0 }
 h2 { font-family: var(--font-heading) }
 
+dialog { background: #261d38 }
+dialog > header { display: flex; align-items: center; gap: 12px }
+dialog > header h2 { margin: 0 auto 0 0; font-size: 1.4rem }
+
 .truck-1 { --truck: #ff7a66 }
 .truck-2 { --truck: #62b8ff }
 .truck-3 { --truck: #86d870 }

@@ -1,27 +1,44 @@
 // The page's frame, and where each of its parts goes.
+import icons { Icon }
 import site
 import ./controls
+import ./dialogs/atlas { Atlas }
+import ./dialogs/stars { Stars }
 import ./game
 import ./map/board { Board }
+import ./navigation
 import ./panels/fuel { FuelPanel }
 import ./panels/goals { Goals }
 import ./panels/radio { Radio }
+import ./progress
 
 const config = site.Config { base: "./" }
 
 view Page() {
+  var shows_atlas = false
+
   <div class="page dark" on.keydown={controls.press(event)}>
     <header>
       <h1>"One Radio, " <em>"Five Trucks"</em></h1>
+      <button class="ghost" on.click={@shows_atlas = true}><Icon name={icons.map}/>"Routes"</button>
     </header>
     <main>
-      <div class="briefing">
-        <h2>{game.route.title}</h2>
-        <p>{game.route.briefing}</p>
-      </div>
+      <Briefing/>
       <Goals/>
       <div class="field"><Board/></div>
       <div class="dashboard"><Radio/><FuelPanel/></div>
     </main>
+    if @shows_atlas { <Atlas on.close={@shows_atlas = false}/> }
+  </div>
+}
+
+view Briefing() {
+  <div class="briefing">
+    <h2>
+      if navigation.route_index is some(index) { "{index + 1}. " }
+      {game.route.title}
+    </h2>
+    <Stars earned={progress.stars(game.route)}/>
+    <p>{game.route.briefing}</p>
   </div>
 }

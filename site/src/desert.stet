@@ -1,4 +1,5 @@
 // The land that the convoy drives over: its squares, and what each costs to enter.
+import json { Json }
 
 pub table Direction | label: Str | dx: Int | dy: Int {
   north             | "North"    | 0       | -1
@@ -6,6 +7,8 @@ pub table Direction | label: Str | dx: Int | dy: Int {
   south             | "South"    | 0       | 1
   west              | "West"     | -1      | 0
 }
+
+pub Direction is Json
 
 // The north-west corner is (0, 0).
 pub data Square { x: Int, y: Int }

@@ -5,6 +5,8 @@ import ./campaign
 import ./desert { Direction }
 import ./frames
 import ./leg { Leg }
+import ./progress
+import ./route { Route }
 import ./trip { Trip }
 
 pub var route = campaign.routes[0]
@@ -41,6 +43,19 @@ action roll() {
   }
 }
 
+// Picks a route up where it was left. The saved orders are played again under the rules, so
+// nothing in the browser's storage can put a truck or a can where it shouldn't be.
+pub fn open(charted: Route) {
+  @route = charted
+  @orders = []
+  @history.clear()
+  for way in Trip(charted, progress.unfinished(charted)).orders() {
+    @history.change(edit @orders, it => it.push(way))
+  }
+
+  show_latest()
+}
+
 fn next_leg(way: Direction) -> Leg { Leg(@route.land, @trip.trucks, way) }
 
 pub fn take_aim(way: Direction?) { @aim = way }
@@ -55,21 +70,35 @@ pub fn send(way: Direction) {
 
   @refused = none
   @history.change(edit @orders, it => it.push(way))
+  save()
   roll()
 }
 
 pub fn undo_order() {
-  if @history.undo(edit @orders) { show_latest() }
+  if @history.undo(edit @orders) { finish_jump() }
 }
 
 pub fn redo_order() {
-  if @history.redo(edit @orders) { show_latest() }
+  if @history.redo(edit @orders) { finish_jump() }
 }
 
 // A restart is a step like any other, so one that was a slip can be undone.
 pub fn restart() {
   @history.change(edit @orders, it => it.clear())
+  finish_jump()
+}
+
+fn finish_jump() {
   show_latest()
+  save()
+}
+
+fn save() {
+  if @has_won {
+    progress.save_win(@route.id, @orders.size)
+  } else {
+    progress.save_unfinished(@route.id, @orders)
+  }
 }
 
 fn show_latest() {

@@ -1,0 +1,12 @@
+.atlas { width: min(800px, 100vw - 20px); max-width: none }
+.total { color: var(--amber) }
+
+nav { display: grid; grid-template-columns: repeat(auto-fill, minmax(min(165px, 45%), 1fr)); gap: 10px }
+
+a { display: grid; gap: 1px; padding: 7px; border-radius: 12px; background: #ffffff0d; color: inherit; font-size: 14px; text-decoration: none }
+a:hover { background: #ffffff20 }
+a[aria-current] { box-shadow: inset 0 0 0 2px var(--amber) }
+
+.thumbnail { width: 100%; aspect-ratio: 4 / 3; margin-bottom: 4px; border-radius: 7px }
+.score { display: flex; align-items: center; justify-content: space-between }
+small { color: var(--faded) }

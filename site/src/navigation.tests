@@ -1,0 +1,26 @@
+import test_tabs { css, open_tab, wait }
+import ./driving { drive, orders_shown, tanks }
+
+with test_tabs
+
+test "a route is chosen from the list, even in the middle of a drive, and Back returns" {
+  tab = open_tab("/")
+  tab.click("East")
+  tab.click("Routes")
+  tab.click(css("a[href$='route=3']"))
+  wait(2s)
+  expect tab.count(css("dialog")) == 0 and tab.is_visible("3. Soft Going")
+  expect tanks(tab) == "11 20 19 12 22" and tab.is_disabled("Undo")
+  expect tab.attribute(css(".board .marker"), "transform") == "translate(650 350)"
+  expect tab.count(css(".board .ripples")) == 7
+  tab.back()
+  expect tab.is_visible("1. Radio Check") and orders_shown(tab) == "→"
+}
+
+test "an address that names no route opens the first one that isn't won" {
+  tab = open_tab(each("/?route=0", "/?route=13", "/?route=x"))
+  expect tab.is_visible("1. Radio Check")
+  drive(tab, "ESW")
+  tab.visit("/")
+  expect tab.is_visible("2. Flagged Down")
+}

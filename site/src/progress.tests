@@ -1,0 +1,38 @@
+import test_tabs { css, open_tab }
+import ./driving { drive, orders_shown, tanks }
+
+with test_tabs
+
+test "a reload keeps the orders, and they can still be undone" {
+  tab = open_tab("/")
+  drive(tab, "ES")
+  tab.reload()
+  expect tanks(tab) == "14 7 13 6 6"
+  tab.click("Undo")
+  tab.reload()
+  expect orders_shown(tab) == "→"
+}
+
+test "two tabs each add their wins, and a slower win doesn't replace the best" {
+  first = open_tab("/?route=1")
+  second = open_tab("/?route=2")
+  drive(first, "ES")
+  drive(second, "NESW")
+  drive(first, "W")
+  first.reload()
+  drive(first, "ENSW")
+  first.reload()
+  first.click("Routes")
+  expect first.texts(css(".score small"))[..3] == ["Par 3 · best 3", "Par 4 · best 4", "Par 5"]
+  expect first.is_visible("6 of 36 stars")
+}
+
+test "saved orders that make no sense are dropped" {
+  tab = open_tab("/")
+  tab.store(:local, "logbook", `{"unfinished": {"radio-check": ["east", "east", "east"]}}`)
+  tab.reload()
+  expect orders_shown(tab) == "→"
+  tab.store(:local, "logbook", "not JSON")
+  tab.reload()
+  expect tanks(tab) == "24 3 13 18 16"
+}
