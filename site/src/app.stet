@@ -3,6 +3,7 @@ import icons { Icon }
 import site
 import ./controls
 import ./dialogs/atlas { Atlas }
+import ./dialogs/postcard { Postcard }
 import ./dialogs/stars { Stars }
 import ./game
 import ./map/board { Board }
@@ -28,6 +29,7 @@ view Page() {
       <div class="field"><Board/></div>
       <div class="dashboard"><Radio/><FuelPanel/></div>
     </main>
+    if game.has_won and not game.is_rolling { <Postcard on.browse={@shows_atlas = true}/> }
     if @shows_atlas { <Atlas on.close={@shows_atlas = false}/> }
   </div>
 }

@@ -20,7 +20,8 @@ test "two tabs each add their wins, and a slower win doesn't replace the best" {
   drive(second, "NESW")
   drive(first, "W")
   first.reload()
-  drive(first, "ENSW")
+  drive(first, "WESWW")
+  expect first.is_visible("The mail got through")
   first.reload()
   first.click("Routes")
   expect first.texts(css(".score small"))[..3] == ["Par 3 · best 3", "Par 4 · best 4", "Par 5"]
