@@ -2,8 +2,9 @@
 import widgets/shortcuts { Command }
 import ./desert { Direction }
 import ./game
+import ./scout
 
-pub type Control = send(Direction) | aim(Direction?) | undo | redo | restart
+pub type Control = send(Direction) | aim(Direction?) | undo | redo | restart | hint
 
 pub const commands: List<Command<Control>> = [
   Command { id: :send(:north), label: "Drive north", keys: "up" },
@@ -18,6 +19,7 @@ pub const commands: List<Command<Control>> = [
   Command { id: :undo, label: "Undo", keys: "z" },
   Command { id: :redo, label: "Redo", keys: "y" },
   Command { id: :restart, label: "Restart", keys: "r" },
+  Command { id: :hint, label: "Hint", keys: "h" },
 ]
 
 var listener = shortcuts.Listener()
@@ -31,5 +33,6 @@ pub fn press(event: KeyEvent) {
     :undo => game.undo_order()
     :redo => game.redo_order()
     :restart => game.restart()
+    :hint => scout.ask()
   }
 }

@@ -46,6 +46,7 @@
 .order { background: #f1e4c6; color: #2a2418; box-shadow: 0 3px #8d7f5e }
 .order:hover:enabled { background: #fff7e2 }
 .order :global(svg) { width: 26px; height: 26px; fill: currentColor; rotate: var(--bearing) }
+.order.hinted:enabled { background: var(--amber); box-shadow: 0 3px #a8761c, 0 0 22px var(--amber) }
 .north { grid-area: north; --bearing: 0deg }
 .east { grid-area: east; --bearing: 90deg }
 .south { grid-area: south; --bearing: 180deg }
@@ -55,6 +56,7 @@
 .aside:hover:enabled { background: #353d29 }
 .undo { grid-area: undo }
 .redo { grid-area: redo }
+.hint { grid-area: hint }
 .restart { grid-area: restart }
 
 .speaker {

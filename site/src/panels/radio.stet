@@ -3,6 +3,7 @@ import icons { Icon }
 import ../chatter
 import ../desert { Direction }
 import ../game
+import ../scout
 
 const most_lines = 3
 const greeting: List<Text> = ["Five trucks standing by.", "Which way do we head? Over."]
@@ -10,6 +11,8 @@ const greeting: List<Text> = ["Five trucks standing by.", "Which way do we head?
 live transcript = latest_lines()
 
 fn latest_lines() -> List<Text> {
+  if scout.ask.running { return ["Scout here.", "Having a look…"] }
+  if scout.hint is some(hint) { return ["Scout here.", hint.words()] }
   if game.refused is some(way) {
     return ["Nobody can go {way.name}.", "That order wasn't counted."]
   }
@@ -63,6 +66,9 @@ view Keypad() {
     <button class="aside restart" disabled={game.orders.is_empty()} on.click={game.restart()}>
       <Icon name={icons.rotate_ccw}/>"Restart"
     </button>
+    <button class="aside hint" disabled={game.has_won} on.click={scout.ask()}>
+      <Icon name={icons.binoculars}/>"Hint"
+    </button>
     <div class="speaker" class.on-air={game.is_rolling}></div>
   </div>
 }
@@ -70,6 +76,7 @@ view Keypad() {
 view OrderKey(way: Direction) {
   <button
     class="order {way.name}"
+    class.hinted={scout.hint is some(:head(advised, _)) and advised == way}
     aria-label={way.label}
     disabled={game.has_won}
     on.click={game.send(way)}

@@ -1,0 +1,48 @@
+import test_tabs { css, open_tab, wait }
+import ./campaign
+import ./driving { drive, radio_says }
+
+with test_tabs
+
+test "a hint names the next order, and lights its key" {
+  tab = open_tab("/")
+  tab.click("Hint")
+  wait(1s)
+  expect radio_says(tab) == "Scout here. Head east. You can finish in 3 orders from here."
+  expect tab.attribute(css(".hinted"), "aria-label") == "East"
+  drive(tab, "E")
+  expect tab.count(css(".hinted")) == 0
+}
+
+test "a hint says how far to go back from a lost position" {
+  tab = open_tab("/")
+  drive(tab, "EWE")
+  tab.press("h")
+  wait(1s)
+  expect radio_says(tab) == "Scout here. You can't finish from here. Undo 2 orders."
+  for key in ["z", "z", "h"] { tab.press(key) }
+  wait(1s)
+  expect radio_says(tab) == "Scout here. Head south. You can finish in 2 orders from here."
+}
+
+test "a hint that's overtaken by an order never shows" {
+  tab = open_tab("/")
+  tab.click("Hint")
+  expect radio_says(tab) == "Scout here. Having a look…"
+  drive(tab, "S")
+  expect tab.count(css(".hinted")) == 0
+}
+
+test "following the hints wins a route at par" {
+  set_time_limit(120s)
+  index = each(0..8)
+  tab = open_tab("/?route={index + 1}")
+  for _ in 0..campaign.routes[index].par {
+    tab.click("Hint")
+    wait(1s)
+    tab.click(css(".hinted"))
+  }
+
+  wait(3s)
+  expect tab.count(css(".postcard .earned")) == 3
+}
