@@ -9,18 +9,35 @@ pub type Search = found(List<Direction>) | hopeless | gave_up
 data Link { from: Int, way: Direction }
 data Visit { trucks: Convoy, link: Link? }
 
-// Searches breadth first, and gives up once it has seen more than `limit` positions.
+// Gives up once it has seen more than `limit` positions.
 pub fn solve(land: Desert, start: Convoy, limit: Int = 150_000) -> Search {
+  search(land, start, limit, trucks => trucks)
+}
+
+// A much quicker search, which doesn't return to the same squares with different fuel. What it
+// finds does win, but it may miss a win, or the shortest one.
+pub fn sketch(land: Desert, start: Convoy, limit: Int) -> List<Direction>? {
+  outcome = search(land, start, limit, trucks => (trucks.places, trucks.has_delivered))
+  if outcome is :found(orders) { orders } else { none }
+}
+
+// Searches breadth first. Of positions that have the same identity, it visits only the first.
+fn search<K: Key + Copy + Owned>(
+  land: Desert,
+  start: Convoy,
+  limit: Int,
+  identity: fn(Convoy) -> K,
+) -> Search {
   if start.has_won(land) { return :found([]) }
 
   var visits: List<Visit> = [Visit { trucks: start, link: none }]
-  var seen = Set.of([start]), from = 0
+  var seen = Set.of([identity(start)]), from = 0
   while from < visits.size {
     if visits.size > limit { return :gave_up }
     for way in Direction.all {
       trucks = Leg(land, visits[from].trucks, way).end
-      if seen.has(trucks) { continue }
-      seen.add(trucks)
+      if seen.has(identity(trucks)) { continue }
+      seen.add(identity(trucks))
       visits.push(Visit { trucks, link: Link { from, way } })
       if trucks.has_won(land) { return :found(orders_to_last(visits)) }
     }

@@ -1,0 +1,95 @@
+// Makes a new route for each day. The date is the only seed, so everyone gets the same one.
+import random { Rng }
+import time
+import ./convoy { Convoy }
+import ./desert { Desert, Direction, Ground, Square }
+import ./route { Route }
+import ./sharing { truck_count }
+import ./solver
+import ./trip { Trip }
+
+const width = 8
+const height = 6
+const full_tank = 24
+const spare_cans = 14
+
+// The survey keeps the hardest of its drafts, and stops early at one that's this hard.
+const wanted_par = 7
+const most_drafts = 80
+
+// A draft that takes a longer search than this is dropped, so that the page isn't kept waiting.
+const search_limit = 600
+
+pub fn id_for(day: time.Date) -> Text { "day-{day}" }
+
+// It's none if no draft could be won.
+pub fn route_for(day: time.Date) -> Route? {
+  var rng = random.new(day.year * 10_000 + day.month * 100 + day.day)
+  var hardest: Route? = none, solution = List<Direction>()
+  for _ in 0..most_drafts {
+    drafted = draft(edit rng, day)
+    orders = solver.sketch(drafted.land, drafted.start, search_limit) else continue
+    if orders.size <= solution.size { continue }
+    hardest = drafted
+    solution = orders
+    if solution.size >= wanted_par { break }
+  }
+
+  // With less fuel a truck may stop sooner, which can open a shorter way, so par is found last.
+  charted = rationed(try hardest, solution, edit rng)
+  :found(shortest) = solver.solve(charted.land, charted.start) else return none
+  Route { ..charted, par: shortest.size }
+}
+
+fn draft(edit rng: Rng, day: time.Date) -> Route {
+  var land = Desert { rows: List.filled(height, List.filled(width, Ground.gravel)) }
+  for _ in 0..3 { scatter(edit land, edit rng, :sand, 6) }
+  for _ in 0..6 { scatter(edit land, edit rng, :ridge, 2) }
+  for _ in 0..2 { scatter(edit land, edit rng, :marker, 1) }
+
+  depot = Square { x: rng.below(2) * (width - 1), y: rng.below(2) * (height - 1) }
+  land.rows[depot.y][depot.x] = :depot
+  land.rows[height - 1 - depot.y][width - 1 - depot.x] = :outpost
+
+  Route {
+    id: id_for(day),
+    title: "The run of {day}",
+    briefing: "The dunes shift every night. Everyone gets the same map for the day, "
+      + "so send this page's address to a friend and compare.",
+    start: muster(land, edit rng),
+    land,
+    par: 0,
+  }
+}
+
+// Lays a patch of ground along a short random walk.
+fn scatter(edit land: Desert, edit rng: Rng, ground: Ground, steps: Int) {
+  var at = Square { x: rng.below(width), y: rng.below(height) }
+  for _ in 0..steps {
+    land.rows[at.y][at.x] = ground
+    next = at.toward(Direction.all[rng.below(4)])
+    if 0 <= next.x < width and 0 <= next.y < height { at = next }
+  }
+}
+
+fn muster(land: Desert, edit rng: Rng) -> Convoy {
+  var places = [Square { x: 0, y: 0 }; truck_count]
+  for truck, place in rng.sample(land.squares_of(:gravel), truck_count) { places[truck] = place }
+  Convoy(places, [full_tank; truck_count])
+}
+
+// Drains one truck after another, for as long as the solution still wins with cans to spare.
+fn rationed(take charted: Route, solution: [Direction], edit rng: Rng) -> Route {
+  for truck in rng.sample(convoy.all_trucks, truck_count) {
+    while charted.start.tanks[truck] > 0 {
+      var tanks = copy charted.start.tanks
+      tanks[truck] -= 1
+      leaner = Route { ..charted, start: Convoy(charted.start.places, tanks) }
+      end = Trip(leaner, solution).trucks
+      if not end.has_won(leaner.land) or end.tanks.sum() < spare_cans { break }
+      charted = leaner
+    }
+  }
+
+  charted
+}
