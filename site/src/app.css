@@ -18,6 +18,8 @@ main {
   padding-top: 10px;
 }
 
+.surveying { display: flex; align-items: center; justify-content: center; gap: 10px; height: 60dvh }
+
 .briefing { grid-area: briefing; min-height: 76px }
 .briefing h2 { display: inline-block; margin: 0 12px 2px 0; font-size: 1.5rem }
 .briefing p { color: var(--faded) }

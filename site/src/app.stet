@@ -1,6 +1,7 @@
 // The page's frame, and where each of its parts goes.
 import icons { Icon }
 import site
+import widgets/toasts { ToastList }
 import ./controls
 import ./dialogs/atlas { Atlas }
 import ./dialogs/postcard { Postcard }
@@ -18,20 +19,29 @@ const config = site.Config { base: "./" }
 view Page() {
   var shows_atlas = false
 
-  <div class="page dark" on.keydown={controls.press(event)}>
+  <div class="page dark" on.keydown={if not navigation.is_surveying { controls.press(event) }}>
     <header>
       <h1>"One Radio, " <em>"Five Trucks"</em></h1>
       <button class="ghost" on.click={@shows_atlas = true}><Icon name={icons.map}/>"Routes"</button>
     </header>
-    <main>
-      <Briefing/>
-      <Goals/>
-      <div class="field"><Board/></div>
-      <div class="dashboard"><Radio/><FuelPanel/></div>
-    </main>
-    if game.has_won and not game.is_rolling { <Postcard on.browse={@shows_atlas = true}/> }
+    if navigation.is_surveying {
+      <p class="surveying" role="status"><span class="spinner"></span>"Surveying the desert…"</p>
+    } else {
+      <Play on.browse={@shows_atlas = true}/>
+    }
+    <ToastList/>
     if @shows_atlas { <Atlas on.close={@shows_atlas = false}/> }
   </div>
+}
+
+view Play(on.browse) {
+  <main>
+    <Briefing/>
+    <Goals/>
+    <div class="field"><Board/></div>
+    <div class="dashboard"><Radio/><FuelPanel/></div>
+  </main>
+  if game.has_won and not game.is_rolling { <Postcard on.browse={on.browse()}/> }
 }
 
 view Briefing() {

@@ -1,10 +1,22 @@
 // The page's address says which route is open, so a route can be linked to, and Back works.
+import locale
 import router
+import time
+import worker
+import widgets/toasts
 import ./campaign { routes }
 import ./game
 import ./progress
+import ./survey
+
+// Whether a day's route is being made, which takes a moment.
+pub var is_surveying = false
 
 pub fn address_of(index: Int) -> Href { "?route={index + 1}" }
+
+pub fn address_of_day(day: time.Date) -> Href { "?day={day}" }
+
+pub fn today() -> time.Date { locale.local_date(Clock.now()) else time.date(Clock.now()) }
 
 // The open route's place in the campaign.
 pub live route_index = routes.find_where(charted => charted.id == game.route.id)
@@ -12,10 +24,29 @@ pub live route_index = routes.find_where(charted => charted.id == game.route.id)
 task follow_address {
   restart on router.url
 
-  if router.query("route")?.to_int() is some(number) and 1 <= number <= routes.size {
+  @is_surveying = false
+  if time.Date.parse(router.query("day") else "") is some(day) {
+    await open_day(day)
+  } else if router.query("route")?.to_int() is some(number) and 1 <= number <= routes.size {
     game.open(routes[number - 1])
   } else {
-    first_unwon = routes.find_where(charted => progress.best(charted) is none)
-    router.replace(address_of(first_unwon else 0))
+    go_to_first_unwon()
   }
+}
+
+fn open_day(day: time.Date) {
+  @is_surveying = true
+  surveyed = await worker.run(() => survey.route_for(day)) else survey.route_for(day)
+  @is_surveying = false
+  if surveyed is some(charted) {
+    game.open(charted)
+  } else {
+    toasts.show("A sandstorm has closed that day's route.", kind: :warning)
+    go_to_first_unwon()
+  }
+}
+
+fn go_to_first_unwon() {
+  index = routes.find_where(charted => progress.best(charted) is none)
+  router.replace(address_of(index else 0))
 }

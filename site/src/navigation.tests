@@ -24,3 +24,37 @@ test "an address that names no route opens the first one that isn't won" {
   tab.visit("/")
   expect tab.is_visible("2. Flagged Down")
 }
+
+test "today's run opens from the list" {
+  tab = open_tab("/")
+  tab.click("Routes")
+  tab.click(css(".daily"))
+
+  // A key that's pressed meanwhile doesn't go to the route that was left.
+  expect tab.is_visible("Surveying the desert…")
+  tab.press("right")
+  wait(1s)
+  expect tab.is_visible("The run of {tab.address().cut('=').1 else ""}")
+  tab.back()
+  expect tab.is_visible("1. Radio Check") and orders_shown(tab) == ""
+}
+
+test "a day's address gives the same route after a reload, and it can be won at par" {
+  set_time_limit(120s)
+  tab = open_tab("/?day=2027-01-03")
+  wait(1s)
+  expect tab.is_visible("Par 7")
+  for given in 0..7 {
+    if given == 3 {
+      tab.reload()
+      wait(1s)
+    }
+
+    tab.click("Hint")
+    wait(1s)
+    tab.click(css(".hinted"))
+  }
+
+  wait(3s)
+  expect tab.count(css(".postcard .earned")) == 3 and tab.is_visible("More routes")
+}

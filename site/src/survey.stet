@@ -20,8 +20,6 @@ const most_drafts = 80
 // A draft that takes a longer search than this is dropped, so that the page isn't kept waiting.
 const search_limit = 600
 
-pub fn id_for(day: time.Date) -> Text { "day-{day}" }
-
 // It's none if no draft could be won.
 pub fn route_for(day: time.Date) -> Route? {
   var rng = random.new(day.year * 10_000 + day.month * 100 + day.day)
@@ -52,7 +50,7 @@ fn draft(edit rng: Rng, day: time.Date) -> Route {
   land.rows[height - 1 - depot.y][width - 1 - depot.x] = :outpost
 
   Route {
-    id: id_for(day),
+    id: "day-{day}",
     title: "The run of {day}",
     briefing: "The dunes shift every night. Everyone gets the same map for the day, "
       + "so send this page's address to a friend and compare.",

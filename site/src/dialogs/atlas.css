@@ -7,6 +7,9 @@ a { display: grid; gap: 1px; padding: 7px; border-radius: 12px; background: #fff
 a:hover { background: #ffffff20 }
 a[aria-current] { box-shadow: inset 0 0 0 2px var(--amber) }
 
+.daily { grid-column: 1 / -1; display: flex; align-items: center; gap: 10px; padding: 10px 14px; background: linear-gradient(90deg, #8a3f2e, #43264a); font-size: 16px }
+.daily:hover { background: #8a3f2e }
+
 .thumbnail { width: 100%; aspect-ratio: 4 / 3; margin-bottom: 4px; border-radius: 7px }
 .score { display: flex; align-items: center; justify-content: space-between }
 small { color: var(--faded) }

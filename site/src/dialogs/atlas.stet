@@ -9,6 +9,7 @@ import ../route { Route, most_stars }
 import ./stars { Stars }
 
 pub view Atlas(on.close) {
+  var today = navigation.today()
   live earned = routes.sum(charted => progress.stars(charted))
 
   <Dialog class="atlas" aria-label="Choose a route" on.close={on.close()}>
@@ -20,6 +21,11 @@ pub view Atlas(on.close) {
       </button>
     </header>
     <nav>
+      <a class="daily" href={navigation.address_of_day(@today)} on.click={on.close()}>
+        <Icon name={icons.sunrise}/>
+        <b>"Today's run"</b>
+        <small>"A new desert every day"</small>
+      </a>
       for index, charted in routes {
         <a
           href={navigation.address_of(index)}
