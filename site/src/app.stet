@@ -4,6 +4,7 @@ import site
 import widgets/toasts { ToastList }
 import ./controls
 import ./dialogs/atlas { Atlas }
+import ./dialogs/help { Help }
 import ./dialogs/postcard { Postcard }
 import ./dialogs/stars { Stars }
 import ./game
@@ -18,11 +19,15 @@ const config = site.Config { base: "./" }
 
 view Page() {
   var shows_atlas = false
+  var shows_help = false
 
   <div class="page dark" on.keydown={if not navigation.is_surveying { controls.press(event) }}>
     <header>
       <h1>"One Radio, " <em>"Five Trucks"</em></h1>
       <button class="ghost" on.click={@shows_atlas = true}><Icon name={icons.map}/>"Routes"</button>
+      <button class="ghost" on.click={@shows_help = true}>
+        <Icon name={icons.book_open}/>"Rules"
+      </button>
     </header>
     if navigation.is_surveying {
       <p class="surveying" role="status"><span class="spinner"></span>"Surveying the desert…"</p>
@@ -30,6 +35,7 @@ view Page() {
       <Play on.browse={@shows_atlas = true}/>
     }
     <ToastList/>
+    if @shows_help { <Help on.close={@shows_help = false}/> }
     if @shows_atlas { <Atlas on.close={@shows_atlas = false}/> }
   </div>
 }

@@ -46,3 +46,12 @@ test "the drivers report once they have stopped" {
   expect radio_says(tab)
     == "Five delivered the mail! One and Three split 33 cans. East: burned 17 cans. Over."
 }
+
+test "the rules open and close, and no order goes out meanwhile" {
+  tab = open_tab("/")
+  tab.click("Rules")
+  expect tab.is_visible("How to play") and tab.count(css(".legend li")) == 6
+  tab.press("right")
+  tab.press("escape")
+  expect not tab.is_visible("How to play") and orders_shown(tab) == ""
+}
