@@ -13,7 +13,13 @@
   --faded: #d3c3c9;
 }
 
-body { min-height: 100dvh; background: linear-gradient(#191630, #2d1e3c 55%, #542c3e) #191630 }
+body {
+  min-height: 100dvh;
+  background:
+    url(./horizon.svg) bottom / 100% 260px no-repeat,
+    linear-gradient(#191630, #2d1e3c 45%, #8a4446) #191630;
+}
+
 p { margin: 0 }
 h2 { font-family: var(--font-heading) }
 

@@ -28,7 +28,13 @@ main {
 
 @media (max-width: 860px) {
   .page { max-width: 620px; padding-inline: 10px }
+  header { padding: 4px 0 }
+  header button { padding-inline: 10px }
   h1 { font-size: 1.05rem }
+
+  /* The header's buttons keep their words for a screen reader. */
+  .caption { position: absolute; width: 1px; overflow: hidden; clip-path: inset(50%) }
+
   main { grid-template: "briefing" "goals" "field" "dashboard" / minmax(0, 1fr) }
   .briefing h2 { font-size: 1.2rem }
   .briefing p { font-size: .85rem; line-height: 1.35 }

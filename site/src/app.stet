@@ -24,9 +24,11 @@ view Page() {
   <div class="page dark" on.keydown={if not navigation.is_surveying { controls.press(event) }}>
     <header>
       <h1>"One Radio, " <em>"Five Trucks"</em></h1>
-      <button class="ghost" on.click={@shows_atlas = true}><Icon name={icons.map}/>"Routes"</button>
+      <button class="ghost" on.click={@shows_atlas = true}>
+        <Icon name={icons.map}/><span class="caption">"Routes"</span>
+      </button>
       <button class="ghost" on.click={@shows_help = true}>
-        <Icon name={icons.book_open}/>"Rules"
+        <Icon name={icons.book_open}/><span class="caption">"Rules"</span>
       </button>
     </header>
     if navigation.is_surveying {

@@ -55,3 +55,18 @@ test "the rules open and close, and no order goes out meanwhile" {
   tab.press("escape")
   expect not tab.is_visible("How to play") and orders_shown(tab) == ""
 }
+
+test "the outpost is stamped once the mail is there" {
+  tab = open_tab("/")
+  expect tab.count(css(".postmark")) == 0
+  drive(tab, "ES")
+  expect tab.count(css("[transform='translate(650 50)'] > .postmark")) == 1
+}
+
+test "the largest map fits a phone" {
+  tab = open_tab("/?route=12")
+  tab.resize(340, 740)
+  expect not tab.overflows_horizontally(css("html"))
+}
+
+test "random clicks and reloads never break the page" { open_tab("/?route=4").run_random_steps(60) }

@@ -26,7 +26,7 @@
 .rating { font-size: 40px; line-height: 1 }
 h2 { font-size: 1.6rem }
 
-dl { display: grid; grid-template-columns: repeat(3, 1fr); padding: 12px 0; border-block: 1px dashed #b9a78b }
+dl { display: grid; grid-template-columns: repeat(3, 1fr); margin-top: 14px; padding: 12px 0; border-block: 1px dashed #b9a78b }
 dl div { display: block }
 dt { color: #6d5a48; font-size: 13px }
 dd { margin: 0; font: 700 1.7rem var(--font-heading) }

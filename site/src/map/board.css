@@ -8,3 +8,9 @@ svg { display: block; width: 100% }
   touch-action: pinch-zoom;
   cursor: grab;
 }
+
+.postmark { translate: 38px -40px; fill: #1f9d78; stroke: #fff; stroke-width: 3.5; animation: stamp 400ms ease-in }
+
+@keyframes stamp {
+  from { opacity: 0; scale: 4 }
+}

@@ -4,7 +4,7 @@ import ../game
 import ./geometry { full_height, full_width, margin }
 import ./preview { Arrows, Stops }
 import ./swipe
-import ./terrain { Margins, Terrain }
+import ./terrain { At, Margins, Terrain }
 import ./trucks { Tracks, Trucks }
 
 // A picture of a desert, with its children drawn on top.
@@ -31,7 +31,16 @@ pub view Board() {
       <Tracks film={game.film[..game.playhead]}/>
       if game.preview is some(leg) { <Arrows leg={leg}/> }
       <Trucks frame={game.frame}/>
+      if game.frame.trucks.has_delivered { <Postmarks land={@land}/> }
       if game.preview is some(leg) { <Stops leg={leg}/> }
     </Chart>
   </div>
+}
+
+view Postmarks(land: Desert) {
+  for i, square in land.squares_of(:outpost) key i {
+    <At square={square}>
+      <g class="postmark"><circle r="17"/><path d="M-8,0l6,6l10,-12"/></g>
+    </At>
+  }
 }

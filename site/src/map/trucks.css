@@ -13,6 +13,7 @@ text { font: 800 15px var(--font-sans); text-anchor: middle }
 .numeral { fill: #1d1720; font-size: 26px }
 
 .fuel-tag { fill: var(--tag-text, #fff3dc) }
+.fuel-tag > * { scale: 1.1 }
 .fuel-tag rect { fill: var(--tag, #2a2030) }
 .fuel-tag path { fill: var(--amber) }
 .fuel-tag.dry { --tag: #b3231c; --tag-text: #fff }
@@ -31,4 +32,8 @@ text { font: 800 15px var(--font-sans); text-anchor: middle }
 @keyframes splash {
   from { opacity: 1; scale: .4 }
   to { opacity: 0; scale: 1.2 }
+}
+
+@media (max-width: 520px) {
+  .fuel-tag > * { scale: 1.45; translate: 0 4px }
 }

@@ -15,6 +15,7 @@
 
 .display {
   display: grid;
+  grid-template-columns: minmax(0, 1fr);
   gap: 7px;
   padding: 10px 12px;
   border-radius: 9px;
@@ -29,8 +30,20 @@
 /* There is room for the longest news, so that the keys stay still under a finger. */
 .chatter { height: 4lh; overflow-y: auto; text-shadow: 0 0 8px #ffb02e66 }
 
-.orders { display: flex; flex-wrap: wrap; gap: 2px; margin: 0; padding: 0; list-style: none }
-.orders li { width: 17px; height: 18px; margin: 0; border-radius: 3px; background: #ffc45c26; text-align: center }
+/* A long list of orders slides off to the left, and leaves the latest in sight. */
+.orders {
+  display: flex;
+  justify-content: flex-end;
+  gap: 2px;
+  width: fit-content;
+  max-width: 100%;
+  margin: 0;
+  padding: 0;
+  overflow: hidden;
+  list-style: none;
+}
+
+.orders li { flex: none; width: 17px; height: 18px; margin: 0; border-radius: 3px; background: #ffc45c26; text-align: center }
 .orders .given { background: var(--amber); color: #1b150b; font-weight: 700 }
 .orders .over { background: var(--alarm) }
 
@@ -73,4 +86,8 @@
 
 @media (max-width: 860px) {
   .radio::before, .radio::after { content: none }
+  .radio { gap: 8px; padding: 10px 10px 14px }
+  .display { gap: 4px; padding-block: 6px; font-size: 12px }
+  .chatter { height: 3lh }
+  .keypad { grid-template-rows: repeat(3, 42px); gap: 6px }
 }

@@ -6,7 +6,7 @@ import ../game
 import ../scout
 
 const most_lines = 3
-const greeting: List<Text> = ["Five trucks standing by.", "Which way do we head? Over."]
+const greeting: List<Text> = ["Five trucks standing by.", "Press an arrow, or drag on the map."]
 
 live transcript = latest_lines()
 
