@@ -2,6 +2,7 @@
 import icons { Icon }
 import site
 import widgets/toasts { ToastList }
+import ./beeps
 import ./controls
 import ./dialogs/atlas { Atlas }
 import ./dialogs/help { Help }
@@ -30,6 +31,7 @@ view Page() {
       <button class="ghost" on.click={@shows_help = true}>
         <Icon name={icons.book_open}/><span class="caption">"Rules"</span>
       </button>
+      <SoundSwitch/>
     </header>
     if navigation.is_surveying {
       <p class="surveying" role="status"><span class="spinner"></span>"Surveying the desert…"</p>
@@ -40,6 +42,15 @@ view Page() {
     if @shows_help { <Help on.close={@shows_help = false}/> }
     if @shows_atlas { <Atlas on.close={@shows_atlas = false}/> }
   </div>
+}
+
+view SoundSwitch() {
+  <button class="ghost" on.click={beeps.toggle()}>
+    <Icon name={if beeps.is_on { icons.volume_2 } else { icons.volume_x }}/>
+    <span class="caption">
+      if beeps.is_on { "Mute" } else { "Unmute" }
+    </span>
+  </button>
 }
 
 view Play(on.browse) {

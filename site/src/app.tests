@@ -70,3 +70,11 @@ test "the largest map fits a phone" {
 }
 
 test "random clicks and reloads never break the page" { open_tab("/?route=4").run_random_steps(60) }
+
+test "the radio stays muted after a reload" {
+  tab = open_tab("/")
+  tab.click("Mute")
+  tab.reload()
+  tab.click("Unmute")
+  expect tab.is_visible("Mute")
+}

@@ -1,7 +1,9 @@
 // The state of the route that's being played. The orders are all that's stored: every position
 // and every tank is worked out from them.
 import extra/undo
+import ./beeps
 import ./campaign
+import ./convoy { Convoy }
 import ./desert { Direction }
 import ./frames
 import ./leg { Leg }
@@ -38,8 +40,20 @@ action roll() {
   skip if running
 
   while @is_rolling {
+    before = @frame.trucks
     @playhead += 1
+    announce_frame(before)
     await sleep(@frame_time)
+  }
+}
+
+fn announce_frame(before: Convoy) {
+  if @has_won and not @is_rolling {
+    beeps.play(:win)
+  } else if @frame.trucks.has_delivered and not before.has_delivered {
+    beeps.play(:delivery)
+  } else if @frame.gains.any(gain => gain > 0) {
+    beeps.play(:sharing)
   }
 }
 
@@ -65,12 +79,14 @@ pub fn send(way: Direction) {
   if @has_won { return }
   if next_leg(way).is_idle() {
     @refused = way
+    beeps.play(:refusal)
     return
   }
 
   @refused = none
   @history.change(edit @orders, it => it.push(way))
   save()
+  beeps.play(:order)
   roll()
 }
 
