@@ -45,11 +45,9 @@ view Page() {
 }
 
 view SoundSwitch() {
-  <button class="ghost" on.click={beeps.toggle()}>
+  <button class="ghost" aria-pressed={beeps.is_on} on.click={beeps.toggle()}>
     <Icon name={if beeps.is_on { icons.volume_2 } else { icons.volume_x }}/>
-    <span class="caption">
-      if beeps.is_on { "Mute" } else { "Unmute" }
-    </span>
+    <span class="caption">"Sound"</span>
   </button>
 }
 

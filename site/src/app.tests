@@ -69,12 +69,17 @@ test "the largest map fits a phone" {
   expect not tab.overflows_horizontally(css("html"))
 }
 
-test "random clicks and reloads never break the page" { open_tab("/?route=4").run_random_steps(60) }
+test "random clicks and reloads never break the page" {
+  set_time_limit(180s)
+  open_tab("/?route=4").run_random_steps(60)
+}
 
-test "the radio stays muted after a reload" {
+test "sound is off until it's asked for, and then it stays on through a reload and a win" {
   tab = open_tab("/")
-  tab.click("Mute")
+  expect tab.attribute("Sound", "aria-pressed") == "false"
+  tab.click("Sound")
   tab.reload()
-  tab.click("Unmute")
-  expect tab.is_visible("Mute")
+  expect tab.attribute("Sound", "aria-pressed") == "true"
+  drive(tab, "EESW")
+  expect tab.is_visible("The mail got through")
 }

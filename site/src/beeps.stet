@@ -7,7 +7,7 @@ pub type Cue = order | refusal | sharing | delivery | win
 // A browser allows sound only after a click or a key press, so this is made for the first tone.
 var audio: AudioContext? = none
 
-live setting = storage.slot("sound", true)
+live setting = storage.slot("sound", false)
 pub live is_on = @setting.value
 
 pub fn toggle() { @setting.set(not @is_on) }
