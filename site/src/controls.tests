@@ -37,3 +37,11 @@ test "a restart can be undone, and a new order leaves nothing to redo" {
   drive(tab, "N")
   expect tab.is_disabled("Redo")
 }
+
+test "a convoy that has burned all its fuel says so, until an order is undone" {
+  tab = open_tab("/")
+  for _ in 0..6 { drive(tab, "EW") }
+  expect tanks(tab) == "0 0 0 0 0" and tab.is_visible("Mayday! Nobody can move.")
+  tab.click("Undo")
+  expect not tab.is_visible("Mayday! Nobody can move.")
+}

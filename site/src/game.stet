@@ -29,6 +29,7 @@ pub live film = frames.film(@route.start, @trip.legs)
 pub live frame = @film[@playhead]
 pub live is_rolling = @playhead < @film.size - 1
 pub live has_won = @trip.trucks.has_won(@route.land)
+pub live is_stuck = not @has_won and Direction.all.all(way => next_leg(way).is_idle())
 
 // What the order that's aimed would do.
 pub live preview: Leg? = if @is_rolling or @has_won { none } else { @aim.map(way => next_leg(way)) }

@@ -13,6 +13,10 @@ live transcript = latest_lines()
 fn latest_lines() -> List<Text> {
   if scout.ask.running { return ["Scout here.", "Having a look…"] }
   if scout.hint is some(hint) { return ["Scout here.", hint.words()] }
+  if game.is_stuck and not game.is_rolling {
+    return ["Mayday! Nobody can move.", "Undo, or restart."]
+  }
+
   if game.refused is some(way) {
     return ["Nobody can go {way.name}.", "That order wasn't counted."]
   }
