@@ -1,3 +1,4 @@
+import ./convoy { Convoy }
 import ./solver
 
 test "each route can be won in its par, and in no fewer orders" {
@@ -16,3 +17,8 @@ test "each route has one outpost, and its trucks begin on open ground" {
 }
 
 expect Set.of(routes.map(charted => charted.id)).size == 12
+
+test "the last route would take four orders with fuel to spare, as its briefing says" {
+  last = routes[11]
+  expect solver.solve(last.land, Convoy(last.start.places, [99; 5])) is :found([_, _, _, _])
+}

@@ -66,15 +66,6 @@ pub fn Convoy.rolled(self, desert: Desert, way: Direction, is_setting_off: Bool)
 
   var places = @places, tanks = @tanks, burned = @burned
   for truck in 0..truck_count {
-    invariant tanks.sum() + burned == @issued
-    invariant every done in 0..truck {
-      has_obeyed(self, places, tanks, desert, done, way, is_setting_off)
-    }
-
-    invariant every later in truck..truck_count {
-      places[later] == @places[later] and tanks[later] == @tanks[later]
-    }
-
     if @halt(desert, truck, way, is_setting_off) is not none { continue }
     places[truck] = @places[truck].toward(way)
     cost = desert.ground_at(places[truck]).cost
@@ -110,12 +101,25 @@ spec fn has_obeyed(
 // Trucks have stopped together if they have the same meeting place. That's a truck's own square,
 // unless it has pulled up behind empty trucks, and then it's the square of the furthest of those.
 pub fn Convoy.meeting_places(self, way: Direction) -> Places {
+  claim every truck in 0..truck_count {
+    every other in 0..truck_count {
+      if other != truck and is_alone(self, truck, way) { result[other] != result[truck] }
+    }
+  }
+
   var meetings = @places
   for truck in 0..truck_count { meetings[truck] = @front_of_queue(@places[truck], way) }
   meetings
 }
 
 fn Convoy.front_of_queue(self, square: Square, way: Direction) -> Square {
+  claim if not @is_blocking(square.toward(way)) {
+    result == square
+  } else {
+    @is_blocking(result)
+      and (square.toward(way) == result or any place in @places { place.toward(way) == result })
+  }
+
   decreases @places.count(place => is_ahead(place, square, way))
 
   next = square.toward(way)
@@ -138,13 +142,32 @@ pub fn Convoy.shared(self, way: Direction) -> Convoy {
     }
   }
 
-  Convoy { ..self, tanks: sharing.evened_out(@tanks, @meeting_places(way)) }
+  // A truck that met nobody keeps what it had.
+  claim every truck in 0..truck_count {
+    if is_alone(self, truck, way) { result.tanks[truck] == @tanks[truck] }
+  }
+
+  meetings = @meeting_places(way)
+
+  // A lone truck is the only one at its meeting place, so sharing leaves its tank as it is.
+  prove every truck in 0..truck_count {
+    if is_alone(self, truck, way) { sharing.is_only_one(meetings, truck) }
+  }
+
+  Convoy { ..self, tanks: sharing.evened_out(@tanks, meetings) }
 }
 
 // Whether a truck is on the same square as another, or has pulled up behind one that's empty.
 spec fn are_together(convoy: Convoy, truck: Int, other: Int, way: Direction) -> Bool {
   convoy.places[truck] == convoy.places[other]
     or (convoy.places[truck].toward(way) == convoy.places[other] and convoy.tanks[other] == 0)
+}
+
+spec fn is_alone(convoy: Convoy, truck: Int, way: Direction) -> Bool {
+  every other in 0..truck_count {
+    other == truck
+      or not (are_together(convoy, truck, other, way) or are_together(convoy, other, truck, way))
+  }
 }
 
 pub fn Convoy.trucks_at(self, square: Square) -> List<Int> {

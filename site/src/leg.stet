@@ -28,9 +28,6 @@ pub fn Leg.new(desert: Desert, start: Convoy, way: Direction) -> Leg {
   var steps = List<Convoy>(), stopped = start
   loop {
     decreases stopped.tanks.sum()
-    invariant stopped.issued == start.issued
-    invariant every step in steps { step.issued == start.issued }
-    invariant every truck in 0..truck_count { is_unharmed(desert, start, stopped, truck) }
     invariant every truck in 0..truck_count { stopped.tanks[truck] <= start.tanks[truck] }
 
     next = stopped.rolled(desert, way, steps.is_empty())

@@ -26,6 +26,10 @@ pub spec fn is_even_at(tanks: Tanks, places: Places, place: Square) -> Bool {
   }
 }
 
+pub spec fn is_only_one(places: Places, truck: Int) -> Bool {
+  every other in 0..truck_count { other == truck or places[other] != places[truck] }
+}
+
 // The tanks after every truck has shared with the others that have the same meeting place.
 pub fn evened_out(tanks: Tanks, places: Places) -> Tanks {
   claim every place in places { is_even_at(result, places, place) }
@@ -36,13 +40,14 @@ pub fn evened_out(tanks: Tanks, places: Places) -> Tanks {
     pool_at(result, places, place, truck_count) == pool_at(tanks, places, place, truck_count)
   }
 
+  claim every truck in 0..truck_count {
+    if is_only_one(places, truck) { result[truck] == tanks[truck] }
+  }
+
   var shared = tanks
   for done, place in places {
     invariant every earlier in places[..done] { is_even_at(shared, places, earlier) }
     invariant shared.sum() == tanks.sum()
-    invariant every other: Square {
-      pool_at(shared, places, other, truck_count) == pool_at(tanks, places, other, truck_count)
-    }
 
     shared = evened_out_at(shared, places, place)
   }

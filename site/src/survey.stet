@@ -4,38 +4,42 @@ import time
 import ./convoy { Convoy }
 import ./desert { Desert, Direction, Ground, Square }
 import ./route { Route }
-import ./sharing { truck_count }
+import ./sharing { Tanks, truck_count }
 import ./solver
 import ./trip { Trip }
 
 const width = 8
 const height = 6
-const full_tank = 24
+
+// The tanks begin uneven, so that some trucks need the others.
+const first_issue: Tanks = [24, 24, 24, 16, 7]
 const spare_cans = 14
 
-// The survey keeps the hardest of its drafts, and stops early at one that's this hard.
-const wanted_par = 7
-const most_drafts = 80
+const least_par = 7
+const most_drafts = 2000
 
 // A draft that takes a longer search than this is dropped, so that the page isn't kept waiting.
 const search_limit = 600
 
-// It's none if no draft could be won.
+// It's none if no draft was good enough.
 pub fn route_for(day: time.Date) -> Route? {
   var rng = random.new(day.year * 10_000 + day.month * 100 + day.day)
-  var hardest: Route? = none, solution = List<Direction>()
   for _ in 0..most_drafts {
-    drafted = draft(edit rng, day)
-    orders = solver.sketch(drafted.land, drafted.start, search_limit) else continue
-    if orders.size <= solution.size { continue }
-    hardest = drafted
-    solution = orders
-    if solution.size >= wanted_par { break }
+    if vetted(draft(edit rng, day), edit rng) is some(charted) { return charted }
   }
 
-  // With less fuel a truck may stop sooner, which can open a shorter way, so par is found last.
-  charted = rationed(try hardest, solution, edit rng)
+  none
+}
+
+// Gives a draft its fuel and its par. It's none if no win is found, or if winning is too easy.
+fn vetted(drafted: Route, edit rng: Rng) -> Route? {
+  solution = try solver.sketch(drafted.land, drafted.start, search_limit)
+  if solution.size < least_par { return none }
+
+  // The sketch may have missed a shorter win, and less fuel can open one, so par is found last.
+  charted = rationed(drafted, solution, edit rng)
   :found(shortest) = solver.solve(charted.land, charted.start) else return none
+  if shortest.size < least_par { return none }
   Route { ..charted, par: shortest.size }
 }
 
@@ -73,7 +77,9 @@ fn scatter(edit land: Desert, edit rng: Rng, ground: Ground, steps: Int) {
 fn muster(land: Desert, edit rng: Rng) -> Convoy {
   var places = [Square { x: 0, y: 0 }; truck_count]
   for truck, place in rng.sample(land.squares_of(:gravel), truck_count) { places[truck] = place }
-  Convoy(places, [full_tank; truck_count])
+  var tanks = copy first_issue
+  rng.shuffle(edit tanks)
+  Convoy(places, tanks)
 }
 
 // Drains one truck after another, for as long as the solution still wins with cans to spare.

@@ -7,7 +7,7 @@ test "each day of a year has a route that can be won at its par" {
   for offset in 0..365 {
     charted = route_for(day_of_2027(offset)) else panic("a day has no route")
     :found(orders) = solver.solve(charted.land, charted.start) else panic("it can't be won")
-    expect orders.size == charted.par and charted.par >= 5
+    expect orders.size == charted.par and charted.par >= 7
     expect Trip(charted, orders).trucks.has_won(charted.land)
   }
 }

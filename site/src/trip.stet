@@ -13,9 +13,6 @@ pub fn Trip.new(route: Route, orders: [Direction]) -> Trip {
 
   var legs = List<Leg>(), trucks = route.start
   for way in orders {
-    invariant trucks.issued == route.start.issued
-    invariant every leg in legs { not leg.is_idle() }
-
     if trucks.has_won(route.land) { break }
     leg = Leg(route.land, trucks, way)
     if leg.is_idle() { continue }
