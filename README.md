@@ -34,7 +34,7 @@ The brief leaves these open, so they were decided here:
 ## What's proved
 These hold for any map, any fuel and any orders, in calls that return. It isn't proved that the code never panics.
 - No tank goes below nothing, and tanks plus burned equals issued at every square of a drive. After any list of orders, that's still what the route issued (convoy.stet, leg.stet, trip.stet).
-- At each step a truck moves exactly when it can pay and no ridge, marker or empty truck stops it, and it then pays that square's cost. Sand costs more than gravel (convoy.stet, desert.stet).
+- At each step a truck moves exactly when it can pay and no ridge, marker or empty truck stops it, and it then pays that square's cost. Sand costs more than gravel (convoy.stet, desert.stet). That an order is made of just those steps, and a trip of just its orders, is only tested.
 - Every order comes to an end, and fuel is shared only when no truck can go further. No truck ends up driven into a ridge, and an empty one doesn't move (leg.stet).
 - Of two trucks that stop together, the lower number ends with as much as the other, or one can more. A truck that met nobody keeps what it had, and each group keeps its total (convoy.stet, sharing.stet). That two separate groups are never taken for one is only tested.
 - The mail is delivered at the step when a truck is on the outpost. A win is exactly that and all five in depots, and three stars go to just the wins that aren't over par (convoy.stet, route.stet).
@@ -43,9 +43,9 @@ These hold for any map, any fuel and any orders, in calls that return. It isn't 
 - Whole runs of orders are compared with a separate, plain model, on small generated maps.
 - The solver, which gives the pars and the hints, is compared with trying every list of orders on small maps. Each of the twelve pars is checked against it.
 - Each day of 2027 has a route, with a par of seven or more. On any day, a route is solved before it's offered, and the page says so if it finds none. No test reaches that notice.
-- Page tests read back the trucks, the tanks, the ledger, the preview, the radio's words and the scores. They also cover the keys, drags with a mouse, interrupted drives, reloads, damaged saves and two tabs.
+- Page tests read back the trucks, the tanks, the ledger, the preview, the radio's words and the scores. They also cover the keys, drags with a mouse or a finger, interrupted drives, reloads, damaged saves and two tabs.
 
-Nothing checks how the tones sound, or a drag with real fingers.
+Nothing checks how the tones sound, and it hasn't been tried on a real phone.
 
 ## The code
 It's all in site/src.

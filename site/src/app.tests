@@ -8,6 +8,10 @@ test "the map has its landmarks and its trucks in the right squares" {
   expect tab.attribute(css(".board .outpost"), "transform") == "translate(650 50)"
   expect tab.attribute(css(".board .depot"), "transform") == "translate(50 450)"
   expect squares(tab) == "C2 E5 A2 B4 A1"
+  for number in 1..=5 {
+    expect tab.texts(css(".truck-{number} .numeral")) == ["{number}"]
+  }
+
   expect tab.texts(css(".fuel-tag")) == ["24", "3", "13", "18", "16"]
 }
 

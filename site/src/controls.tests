@@ -45,3 +45,12 @@ test "a convoy that has burned all its fuel says so, until an order is undone" {
   tab.click("Undo")
   expect not tab.is_visible("Mayday! Nobody can move.")
 }
+
+test "the keys still work when the button that has the focus is disabled" {
+  tab = open_tab("/")
+  drive(tab, "E")
+  tab.click("Undo")
+  tab.press("down")
+  wait(2s)
+  expect squares(tab) == "C2 E5 A2 B5 A2"
+}

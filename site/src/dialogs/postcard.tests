@@ -17,6 +17,7 @@ test "a win at par earns three stars, and leads on to the next route" {
 test "slower wins earn fewer stars, and the route keeps its best" {
   tab = open_tab("/")
   drive(tab, "WESWW")
+  expect tab.texts(css(".orders .over")) == ["←", "←"]
   expect tab.count(css(".postcard .earned")) == 2
   expect tab.is_visible("All five are home. It can be done with 2 orders fewer.")
   tab.click("Drive it again")

@@ -1,4 +1,4 @@
-import test_tabs { css, open_tab }
+import test_tabs { css, open_blank_tab, open_tab }
 import ../driving { orders_shown }
 
 with test_tabs
@@ -34,4 +34,14 @@ test "Escape calls off a drag" {
   tab.press("escape")
   tab.pointer_up()
   expect orders_shown(tab) == ""
+}
+
+test "a finger's swipe sends an order" {
+  tab = open_blank_tab()
+  tab.add_touch_screen()
+  tab.visit("/")
+  tab.finger_down(css(".board"), 200.0, 200.0)
+  tab.finger_move(css(".board"), 210.0, 300.0)
+  tab.finger_up()
+  expect orders_shown(tab) == "↓"
 }
