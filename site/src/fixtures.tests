@@ -1,4 +1,6 @@
 // Small deserts and convoys for the tests of the rules.
+import codec
+import sha256
 import ./convoy { Convoy }
 import ./desert { Desert, Square }
 import ./route { Route }
@@ -18,3 +20,13 @@ pub fn columns_of(trucks: Convoy) -> List<Int> { trucks.places.map(place => plac
 pub fn route_of(drawing: Str, start: Convoy) -> Route {
   Route { id: "test", title: "Test", briefing: "", land: desert_of(drawing), start, par: 2 }
 }
+
+// A route's par, trucks and map, in the form that campaign.stet writes them.
+pub fn picture_of(charted: Route) -> Text {
+  start = charted.start
+  trucks = [0, 1, 2, 3, 4].map(truck => "{start.places[truck].name()}:{start.tanks[truck]}")
+  rows = charted.land.rows.map(row => row.map(ground => "{ground.symbol}").join(""))
+  "par {charted.par}\n{trucks.join(" ")}\n{rows.join("\n")}"
+}
+
+pub fn fingerprint(text: Str) -> Text { codec.hex(sha256.sha256(text)[..6]) }

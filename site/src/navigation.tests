@@ -58,3 +58,15 @@ test "a day's address gives the same route after a reload, and it can be won at 
   wait(3s)
   expect tab.count(css(".postcard .earned")) == 3 and tab.is_visible("More routes")
 }
+
+// survey.tests pins this day too, but runs as native code, and not as the page's JavaScript.
+test "a day's address opens the map that it always has, with the score that was saved for it" {
+  tab = open_tab("/")
+  tab.store(:local, "logbook", `{"best": {"day-2027-01-08": 8}}`)
+  tab.visit("/?day=2027-01-08")
+  wait(1s)
+  expect tab.texts(css(".tank .place")) == ["F5", "F4", "F6", "C3", "F3"]
+  expect tanks(tab) == "16 24 7 24 24" and tab.is_visible("Par 7")
+  expect tab.attribute(css(".board .depot"), "transform") == "translate(750 50)"
+  expect tab.count(css(".briefing .earned")) == 2
+}

@@ -1,4 +1,6 @@
 // Makes a new route for each day. The date is the only seed, so everyone gets the same one.
+// Addresses and scores name only the date, so a day's map must never change. To make maps in
+// another way, begin on a day that's still to come, and keep this way for the days before it.
 import random { Rng }
 import time
 import ./convoy { Convoy }
