@@ -2,15 +2,16 @@
 import ./desert { Desert }
 import ./route { Route }
 
-fn chart(title: Str, briefing: Str, par: Int, trucks: Str, map: Str) -> Route {
+// Scores are saved under the id, so it stays as it is when a title changes.
+fn chart(id: Str, title: Str, briefing: Str, par: Int, trucks: Str, map: Str) -> Route {
   land = Desert.parse(map) else panic("a route's map can't be read")
   start = route.parse_convoy(trucks) else panic("a route's trucks can't be read")
-  id = title.lower_ascii().replace("'", "").replace(" ", "-")
   Route { id, title, briefing, land, start, par }
 }
 
 pub const routes: List<Route> = [
   chart(
+    "radio-check",
     "Radio Check",
     "One order moves all five trucks, each until it meets a ridge. Get any one of them to "
       + "the outpost, and then bring them all to the depot.",
@@ -25,6 +26,7 @@ pub const routes: List<Route> = [
       """,
   ),
   chart(
+    "flagged-down",
     "Flagged Down",
     "A marker stops every truck that reaches it. Trucks that stop on one square even out "
       + "their tanks, and Four won't get far without that.",
@@ -39,6 +41,7 @@ pub const routes: List<Route> = [
       """,
   ),
   chart(
+    "soft-going",
     "Soft Going",
     "Gravel costs one can a square, and sand costs two. A truck stops short of any square "
       + "that it can't pay for.",
@@ -53,6 +56,7 @@ pub const routes: List<Route> = [
       """,
   ),
   chart(
+    "three-is-dry",
     "Three Is Dry",
     "An empty truck blocks the road. Drive another up to it, and they'll split their fuel "
       + "and go on together.",
@@ -67,6 +71,7 @@ pub const routes: List<Route> = [
       """,
   ),
   chart(
+    "the-two-canyons",
     "The Two Canyons",
     "Four has five cans and a long way to go. Find it some company before you think about "
       + "the mail.",
@@ -82,6 +87,7 @@ pub const routes: List<Route> = [
       """,
   ),
   chart(
+    "behind-the-wall",
     "Behind the Wall",
     "The outpost has one way in. Send the truck that's nearest, and keep the others from "
       + "burning the fuel for home.",
@@ -97,6 +103,7 @@ pub const routes: List<Route> = [
       """,
   ),
   chart(
+    "either-door",
     "Either Door",
     "There are two depots here, and either one is home. The convoy doesn't have to finish "
       + "together.",
@@ -112,6 +119,7 @@ pub const routes: List<Route> = [
       """,
   ),
   chart(
+    "jump-start",
     "Jump Start",
     "Two trucks are dry before the day begins, and the other three carry all the fuel that "
       + "there is.",
@@ -127,6 +135,7 @@ pub const routes: List<Route> = [
       """,
   ),
   chart(
+    "the-sand-sea",
     "The Sand Sea",
     "Dunes lie across every road. Sometimes the cheapest place for a truck is against a "
       + "ridge, going nowhere.",
@@ -143,6 +152,7 @@ pub const routes: List<Route> = [
       """,
   ),
   chart(
+    "smugglers-gap",
     "Smugglers' Gap",
     "Three ran dry within sight of home. The outpost is on the other side of the range.",
     par: 12,
@@ -158,6 +168,7 @@ pub const routes: List<Route> = [
       """,
   ),
   chart(
+    "dead-reckoning",
     "Dead Reckoning",
     "A truck that runs dry isn't lost. In the right place, it's the only thing that will "
       + "stop the others.",
@@ -174,6 +185,7 @@ pub const routes: List<Route> = [
       """,
   ),
   chart(
+    "the-last-post",
     "The Last Post",
     "With fuel to spare, this would take four orders. You don't have fuel to spare.",
     par: 16,

@@ -37,3 +37,15 @@ test "saved orders that make no sense are dropped" {
   tab.reload()
   expect tanks(tab) == "24 3 13 18 16"
 }
+
+test "a logbook that an earlier version saved is still read" {
+  tab = open_tab("/?route=1")
+  saved = `{"best": {"dead-reckoning": 15}, `
+    + `"unfinished": {"radio-check": ["south", "east", "north", "west"]}}`
+  tab.store(:local, "logbook", saved)
+  tab.reload()
+  expect orders_shown(tab) == "↓→↑←"
+  tab.click("Routes")
+  expect tab.texts(css(".score small"))[10] == "Par 14 · best 15"
+  expect tab.is_visible("2 of 36 stars")
+}
