@@ -7,10 +7,11 @@ import ./trip { Trip }
 pub type Advice = head(way: Direction, orders_left: Int) | undo(count: Int) | unsure
 
 // Gives the next order of a shortest win, or else the fewest orders to undo for there to be one.
-pub fn advise(charted: Route, orders: [Direction]) -> Advice {
+// It's unsure if a search sees more than `limit` positions.
+pub fn advise(charted: Route, orders: [Direction], limit: Int = solver.most_positions) -> Advice {
   for undone in 0..=orders.size {
     trucks = Trip(charted, orders[..orders.size - undone]).trucks
-    match solver.solve(charted.land, trucks) {
+    match solver.solve(charted.land, trucks, limit: limit) {
       :found(_) if undone > 0 => return :undo(undone)
       :found(rest) => return rest.first().map(way => Advice.head(way, rest.size)) else :unsure
       :gave_up => break

@@ -3,6 +3,8 @@ import ./convoy { Convoy }
 import ./desert { Desert, Direction }
 import ./leg { Leg }
 
+pub const most_positions = 150_000
+
 pub type Search = found(List<Direction>) | hopeless | gave_up
 
 // How the search first came to a position: by this order, from the visit at that index.
@@ -10,7 +12,7 @@ data Link { from: Int, way: Direction }
 data Visit { trucks: Convoy, link: Link? }
 
 // Gives up once it has seen more than `limit` positions.
-pub fn solve(land: Desert, start: Convoy, limit: Int = 150_000) -> Search {
+pub fn solve(land: Desert, start: Convoy, limit: Int = most_positions) -> Search {
   search(land, start, limit, trucks => trucks)
 }
 
