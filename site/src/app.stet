@@ -10,13 +10,15 @@ import ./dialogs/postcard { Postcard }
 import ./dialogs/stars { Stars }
 import ./game
 import ./map/board { Board }
-import ./navigation
+import ./navigation { FullBudget, SurveyBudget }
 import ./panels/fuel { FuelPanel }
 import ./panels/goals { Goals }
 import ./panels/radio { Radio }
 import ./progress
 
 const config = site.Config { base: "./" }
+
+with SurveyBudget = FullBudget {}
 
 view Page() {
   var shows_atlas = false

@@ -9,6 +9,17 @@ import ./game
 import ./progress
 import ./survey
 
+// How many drafts a day's route may take. No day is known to run out, so a test allows fewer.
+pub port SurveyBudget {
+  drafts() -> Int
+}
+
+pub data FullBudget {}
+
+pub FullBudget is SurveyBudget {
+  fn drafts(self) -> Int { survey.most_drafts }
+}
+
 // Whether a day's route is being made, which takes a moment.
 pub var is_surveying = false
 
@@ -36,7 +47,9 @@ task follow_address {
 
 fn open_day(day: time.Date) {
   @is_surveying = true
-  surveyed = await worker.run(() => survey.route_for(day)) else survey.route_for(day)
+  drafts = SurveyBudget.drafts()
+  surveyed = await worker.run(() => survey.route_for(day, drafts: drafts))
+    else survey.route_for(day, drafts: drafts)
   @is_surveying = false
   if surveyed is some(charted) {
     game.open(charted)

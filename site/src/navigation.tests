@@ -70,3 +70,31 @@ test "a day's address opens the map that it always has, with the score that was 
   expect tab.attribute(css(".board .depot"), "transform") == "translate(750 50)"
   expect tab.count(css(".briefing .earned")) == 2
 }
+
+type OneDraft {}
+
+OneDraft is SurveyBudget {
+  fn drafts(self) -> Int { 1 }
+}
+
+const sandstorm = "A sandstorm has closed that day's route."
+
+test "a day with no route says so, and opens the first route that isn't won"
+    with SurveyBudget = OneDraft {} {
+  tab = open_tab("/")
+  drive(tab, "ESW")
+  tab.visit("/?day=2027-01-08")
+  wait(1s)
+  expect tab.is_visible(sandstorm) and not tab.is_visible("Surveying the desert…")
+  expect tab.is_visible("2. Flagged Down") and tab.address().ends_with("?route=2")
+}
+
+test "a survey that's left before it ends opens nothing, and says nothing" {
+  tab = open_tab("/?route=3")
+  tab.click("Routes")
+  tab.click(css(".daily"))
+  expect tab.is_visible("Surveying the desert…")
+  tab.back()
+  wait(2s)
+  expect tab.is_visible("3. Soft Going") and not tab.is_visible(sandstorm)
+}

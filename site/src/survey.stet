@@ -18,15 +18,15 @@ const first_issue: Tanks = [24, 24, 24, 16, 7]
 const spare_cans = 14
 
 const least_par = 7
-const most_drafts = 2000
+pub const most_drafts = 2000
 
 // A draft that takes a longer search than this is dropped, so that the page isn't kept waiting.
 const search_limit = 600
 
 // It's none if no draft was good enough.
-pub fn route_for(day: time.Date) -> Route? {
+pub fn route_for(day: time.Date, drafts: Int = most_drafts) -> Route? {
   var rng = random.new(day.year * 10_000 + day.month * 100 + day.day)
-  for _ in 0..most_drafts {
+  for _ in 0..drafts {
     if vetted(draft(edit rng, day), edit rng) is some(charted) { return charted }
   }
 
