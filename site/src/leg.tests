@@ -1,3 +1,5 @@
+import random
+import ./campaign
 import ./desert { Ground, Square }
 import ./fixtures { columns_of, convoy_along, desert_of }
 import ./sharing { Tanks }
@@ -75,14 +77,7 @@ fn share_plainly(edit trucks: List<PlainTruck>, way: Direction) {
   }
 }
 
-test "a run of orders matches a plain model" (
-  grounds: [Ground; 10],
-  starts: [Start; 5],
-  orders: List<Direction>,
-) {
-  land = Desert { rows: [grounds[..5], grounds[5..]] }
-  var plain =
-    starts.map(start => PlainTruck { at: Square { x: start.x, y: start.y }, fuel: start.fuel })
+fn expect_as_plain_model(land: Desert, take plain: List<PlainTruck>, orders: [Direction]) {
   var places = [Square { x: 0, y: 0 }; 5], tanks: Tanks = [0; 5]
   for i, truck in plain {
     places[i] = truck.at
@@ -98,4 +93,68 @@ test "a run of orders matches a plain model" (
       expect trucks.places[i] == truck.at and trucks.tanks[i] == truck.fuel
     }
   }
+}
+
+fn truck_at(x: Int, y: Int, fuel: Int) -> PlainTruck { PlainTruck { at: Square { x, y }, fuel } }
+
+test "a run of orders matches a plain model" (
+  grounds: [Ground; 10],
+  starts: [Start; 5],
+  orders: List<Direction>,
+) {
+  land = Desert { rows: [grounds[..5], grounds[5..]] }
+  expect_as_plain_model(land, starts.map(start => truck_at(start.x, start.y, start.fuel)), orders)
+}
+
+// Most squares are open, so that drives are long.
+const open_country = desert_of("..............~~~~~~#!DO").rows[0]
+
+// A map that's one square wide keeps the trucks in a line, where they form queues.
+test "long drives and queues match the plain model in every direction" (seed: Int) {
+  var rng = random.new(seed)
+  for (width, height) in [(12, 1), (1, 12), (2, 7), (12, 12)] {
+    rows = List.filled_by(height, _ => rng.sample(open_country, width))
+    trucks = List.filled_by(5, _ => {
+      fuel = rng.below(if rng.chance(0.5) { 3 } else { 60 })
+      truck_at(rng.below(width), rng.below(height), fuel)
+    })
+
+    orders = List.filled_by(12, _ => Direction.all[rng.below(4)])
+    expect_as_plain_model(Desert { rows }, trucks, orders)
+  }
+}
+
+test "any orders on the twelve routes match the plain model" (orders: [Direction; 16]) {
+  for charted in campaign.routes {
+    start = charted.start
+    trucks = List.filled_by(5, i => PlainTruck { at: start.places[i], fuel: start.tanks[i] })
+    expect_as_plain_model(charted.land, trucks, orders)
+  }
+}
+
+// A convoy on open gravel, each truck this many squares along a line that runs the way of the
+// order.
+fn leg_in_line(way: Direction, distances: [Int; 5], tanks: Tanks) -> Leg {
+  var places = [Square { x: 0, y: 0 }; 5]
+  for truck, distance in distances {
+    places[truck] = match way {
+      :north => Square { x: 3, y: 25 - distance }
+      :east => Square { x: distance, y: 3 }
+      :south => Square { x: 3, y: distance }
+      :west => Square { x: 25 - distance, y: 3 }
+    }
+  }
+
+  Leg(Desert { rows: List.filled(26, List.filled(26, Ground.gravel)) }, Convoy(places, tanks), way)
+}
+
+test "a truck crosses the widest map to help a queue of four" {
+  leg = leg_in_line(each(Direction.all), [25, 22, 0, 24, 23], [0, 0, 33, 0, 0])
+  expect leg.steps.size == 21 and leg.end.tanks == [3, 3, 2, 2, 2]
+}
+
+test "two queues that touch don't share, since the truck that joins them isn't empty" {
+  // One faces Two, who is empty and faces Three. Three has fuel, and faces Four and Five.
+  leg = leg_in_line(each(Direction.all), [0, 5, 6, 7, 8], [9, 0, 31, 0, 0])
+  expect leg.end.tanks == [3, 2, 11, 10, 10]
 }
