@@ -1,7 +1,7 @@
 // The five trucks, and the two things that happen to them: they roll, and they share fuel.
 // In the code a truck is an index from 0, and on the page it's a number from 1.
 import ./desert { Desert, Direction, Square }
-import ./sharing { Cans, Places, Tanks, truck_count }
+import ./sharing { Cans, Group, Places, Tanks, held_by, meets_apart, truck_count }
 
 pub const all_trucks: [Int; truck_count] = [0, 1, 2, 3, 4]
 
@@ -107,6 +107,10 @@ pub fn Convoy.meeting_places(self, way: Direction) -> Places {
     }
   }
 
+  claim every group: Group {
+    if is_separate(self, group, way) { meets_apart(result, group) }
+  }
+
   var meetings = @places
   for truck in 0..truck_count { meetings[truck] = @front_of_queue(@places[truck], way) }
   meetings
@@ -118,6 +122,16 @@ fn Convoy.front_of_queue(self, square: Square, way: Direction) -> Square {
   } else {
     @is_blocking(result)
       and (square.toward(way) == result or any place in @places { place.toward(way) == result })
+  }
+
+  claim every group: Group {
+    every back in 0..truck_count {
+      every front in 0..truck_count {
+        if is_separate(self, group, way) and @places[back] == square and @places[front] == result {
+          group[back] == group[front]
+        }
+      }
+    }
   }
 
   decreases @places.count(place => is_ahead(place, square, way))
@@ -147,6 +161,11 @@ pub fn Convoy.shared(self, way: Direction) -> Convoy {
     if is_alone(self, truck, way) { result.tanks[truck] == @tanks[truck] }
   }
 
+  // Two separate groups never share: no can enters or leaves a group that met no outsider.
+  claim every group: Group {
+    if is_separate(self, group, way) { held_by(result.tanks, group) == held_by(@tanks, group) }
+  }
+
   meetings = @meeting_places(way)
 
   // A lone truck is the only one at its meeting place, so sharing leaves its tank as it is.
@@ -167,6 +186,15 @@ spec fn is_alone(convoy: Convoy, truck: Int, way: Direction) -> Bool {
   every other in 0..truck_count {
     other == truck
       or not (are_together(convoy, truck, other, way) or are_together(convoy, other, truck, way))
+  }
+}
+
+// No member of the group has stopped together with a truck that's outside it.
+spec fn is_separate(convoy: Convoy, group: Group, way: Direction) -> Bool {
+  every truck in 0..truck_count {
+    every other in 0..truck_count {
+      if are_together(convoy, truck, other, way) { group[truck] == group[other] }
+    }
   }
 }
 

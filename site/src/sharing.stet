@@ -10,6 +10,22 @@ pub type Cans = Int where it >= 0
 pub type Tanks = [Cans; truck_count]
 pub type Places = [Square; truck_count]
 
+// Some of the trucks, with true for each member.
+pub type Group = [Bool; truck_count]
+
+pub spec fn held_by(tanks: Tanks, group: Group) -> Int {
+  range_list(0, truck_count).sum(truck => if group[truck] { tanks[truck] } else { 0 })
+}
+
+// No member has the same place as a truck outside the group.
+pub spec fn meets_apart(places: Places, group: Group) -> Bool {
+  every truck in 0..truck_count {
+    every other in 0..truck_count {
+      if places[truck] == places[other] { group[truck] == group[other] }
+    }
+  }
+}
+
 // The fuel that's held at one place, by the first `count` trucks.
 pub spec fn pool_at(tanks: Tanks, places: Places, place: Square, count: Int) -> Int {
   if not 0 < count <= truck_count { return 0 }
@@ -44,6 +60,10 @@ pub fn evened_out(tanks: Tanks, places: Places) -> Tanks {
     if is_only_one(places, truck) { result[truck] == tanks[truck] }
   }
 
+  claim every group: Group {
+    if meets_apart(places, group) { held_by(result, group) == held_by(tanks, group) }
+  }
+
   var shared = tanks
   for done, place in places {
     invariant every earlier in places[..done] { is_even_at(shared, places, earlier) }
@@ -60,6 +80,9 @@ fn evened_out_at(tanks: Tanks, places: Places, place: Square) -> Tanks {
   claim result.sum() == tanks.sum()
   claim pool_at(result, places, place, truck_count) == pool_at(tanks, places, place, truck_count)
   claim every truck in 0..truck_count { places[truck] == place or result[truck] == tanks[truck] }
+  claim every group: Group {
+    if meets_apart(places, group) { held_by(result, group) == held_by(tanks, group) }
+  }
 
   sharers = places.count(other => other == place)
   if sharers == 0 { return tanks }
