@@ -19,6 +19,7 @@ pub type Halt = empty | marker | ridge | stranded_truck | short_of_fuel
 
 pub fn Convoy.new(places: Places, tanks: Tanks) -> Convoy {
   claim result.tanks == tanks and result.burned == 0
+  claim result.places == places and not result.has_delivered
 
   Convoy { places, tanks, burned: 0, issued: tanks.sum(), has_delivered: false }
 }

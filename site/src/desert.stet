@@ -42,6 +42,12 @@ pub table Ground | symbol: Char | cost: Int | has_marker: Bool {
 claim Ground.sand.cost > Ground.gravel.cost
 claim every ground: Ground { ground == :ridge or ground.cost >= 1 }
 
+claim every ground: Ground {
+  ground == :ridge or ground.cost == (if ground == :sand { 2 } else { 1 })
+}
+
+claim every ground: Ground { ground.has_marker == (ground is :marker | :depot | :outpost) }
+
 pub data Desert { rows: List<List<Ground>> }
 
 // Reads a map that has a line of symbols for each row.

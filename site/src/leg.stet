@@ -14,6 +14,15 @@ pub type Leg {
 pub fn Leg.new(desert: Desert, start: Convoy, way: Direction) -> Leg {
   claim terminates
 
+  claim result.way == way and result.start == start
+
+  // The drive is nothing but steps, each from the one before, and only the first leaves a marker.
+  claim are_steps_from(desert, start, way, result.steps)
+  claim result.stopped == (result.steps.last() else start)
+
+  // An order is idle just when it changes nothing.
+  claim result.is_idle() == (result.end == start)
+
   // No fuel is issued or written off on the road.
   claim result.end.issued == start.issued
   claim every step in result.steps { step.issued == start.issued }
@@ -37,6 +46,13 @@ pub fn Leg.new(desert: Desert, start: Convoy, way: Direction) -> Leg {
   }
 
   Leg { way, start, steps, stopped, end: stopped.shared(way) }
+}
+
+spec fn are_steps_from(desert: Desert, start: Convoy, way: Direction, steps: [Convoy]) -> Bool {
+  every i, step in steps {
+    before = if i == 0 { start } else { steps[i - 1] }
+    step == before.rolled(desert, way, i == 0) and step.places != before.places
+  }
 }
 
 spec fn is_unharmed(desert: Desert, before: Convoy, after: Convoy, truck: Int) -> Bool {
