@@ -12,10 +12,19 @@ pub data Frame {
 }
 
 pub fn film(start: Convoy, legs: [Leg]) -> List<Frame> {
+  // It shows each step of each leg and then the shared tanks, in order, and nothing else.
+  claim result.map(frame => frame.trucks) == [start] + legs.flat_map(leg => leg.steps + [leg.end])
+
   var frame = Frame { trucks: start }
   var frames: List<Frame> = [frame]
-  for leg in legs {
-    for step in leg.steps {
+  for done, leg in legs {
+    invariant frames.map(it => it.trucks)
+      == [start] + legs[..done].flat_map(it => it.steps + [it.end])
+
+    spec before = frames.map(it => it.trucks)
+    for driven, step in leg.steps {
+      invariant frames.map(it => it.trucks) == before + leg.steps[..driven]
+
       frame = frame.followed_by(step, leg.way)
       frames.push(frame)
     }

@@ -37,6 +37,11 @@ pub live preview: Leg? = if @is_rolling or @has_won { none } else { @aim.map(way
 // The trucks hurry when another order is waiting.
 pub live frame_time = if @orders.size - @frame.legs_done > 1 { 60ms } else { 130ms }
 
+// The score counts just the orders that the rules do, and the picture comes to rest on their
+// result.
+tested claim @orders == @trip.orders()
+tested claim @is_rolling or @frame.trucks == @trip.trucks
+
 action roll() {
   skip if running
 

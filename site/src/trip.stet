@@ -1,19 +1,56 @@
 // One attempt at a route, worked out from the list of orders that were given.
 import ./convoy { Convoy }
-import ./desert { Direction }
+import ./desert { Desert, Direction }
 import ./leg { Leg }
 import ./route { Route }
 
 pub type Trip { pub readonly legs: List<Leg>, pub readonly trucks: Convoy }
+
+// The convoy after these orders. One that has won takes no more.
+pub spec fn played(land: Desert, start: Convoy, orders: [Direction]) -> Convoy {
+  way = orders.last() else return start
+  before = played(land, start, orders[..orders.size - 1])
+  if before.has_won(land) { before } else { Leg(land, before, way).end }
+}
+
+// The orders that changed something.
+spec fn counted(land: Desert, start: Convoy, orders: [Direction]) -> [Direction] {
+  way = orders.last() else return []
+  earlier = orders[..orders.size - 1]
+  is_wasted = played(land, start, orders) == played(land, start, earlier)
+  counted(land, start, earlier) + (if is_wasted { [] } else { [way] })
+}
+
+// Each leg is one order's drive, from where the leg before it ended.
+spec fn are_legs_from(land: Desert, start: Convoy, legs: [Leg]) -> Bool {
+  every i, leg in legs {
+    leg == Leg(land, if i == 0 { start } else { legs[i - 1].end }, leg.way)
+  }
+}
 
 // An order that does nothing isn't counted, and nor is one that comes after the win.
 pub fn Trip.new(route: Route, orders: [Direction]) -> Trip {
   claim result.trucks.tanks.sum() + result.trucks.burned == route.start.issued
   claim every leg in result.legs { not leg.is_idle() }
 
+  // A trip is made of just its orders, in the order that they were given.
+  claim result.trucks == played(route.land, route.start, orders)
+  claim result.orders() == counted(route.land, route.start, orders)
+  claim are_legs_from(route.land, route.start, result.legs)
+  claim result.trucks == (result.legs.last()?.end else route.start)
+
   var legs = List<Leg>(), trucks = route.start
-  for way in orders {
-    if trucks.has_won(route.land) { break }
+  for given, way in orders {
+    invariant trucks == played(route.land, route.start, orders[..given])
+    invariant legs.map(leg => leg.way) == counted(route.land, route.start, orders[..given])
+    invariant are_legs_from(route.land, route.start, legs)
+    invariant trucks == (legs.last()?.end else route.start)
+
+    if trucks.has_won(route.land) {
+      proof stays_won(route.land, route.start, orders, given)
+      break
+    }
+
     leg = Leg(route.land, trucks, way)
     if leg.is_idle() { continue }
     trucks = leg.end
@@ -24,3 +61,11 @@ pub fn Trip.new(route: Route, orders: [Direction]) -> Trip {
 }
 
 pub fn Trip.orders(self) -> List<Direction> { @legs.map(leg => leg.way) }
+
+proof fn stays_won(land: Desert, start: Convoy, orders: [Direction], given: Int) {
+  require 0 <= given <= orders.size and played(land, start, orders[..given]).has_won(land)
+  claim played(land, start, orders) == played(land, start, orders[..given])
+  claim counted(land, start, orders) == counted(land, start, orders[..given])
+
+  if given < orders.size { stays_won(land, start, orders[..orders.size - 1], given) }
+}
