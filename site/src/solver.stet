@@ -2,6 +2,9 @@
 import ./convoy { Convoy }
 import ./desert { Desert, Direction }
 import ./leg { Leg }
+import ./trip { played, wins }
+
+part solver_proof
 
 pub const most_positions = 150_000
 
@@ -9,16 +12,22 @@ pub type Search = found(List<Direction>) | hopeless | gave_up
 
 // How the search first came to a position: by this order, from the visit at that index.
 data Link { from: Int, way: Direction }
-data Visit { trucks: Convoy, link: Link? }
+
+// The path is all the orders that led here. Only the proofs keep it.
+data Visit { trucks: Convoy, link: Link?, path: ProofOnly<List<Direction>> }
 
 // Gives up once it has seen more than `limit` positions.
 pub fn solve(land: Desert, start: Convoy, limit: Int = most_positions) -> Search {
+  claim if result is :found(orders) { wins(land, start, orders) }
+
   search(land, start, limit, trucks => trucks)
 }
 
 // A much quicker search, which doesn't return to the same squares with different fuel. What it
 // finds does win, but it may miss a win, or the shortest one.
 pub fn sketch(land: Desert, start: Convoy, limit: Int) -> List<Direction>? {
+  claim if result is some(orders) { wins(land, start, orders) }
+
   outcome = search(land, start, limit, trucks => (trucks.places, trucks.has_delivered))
   if outcome is :found(orders) { orders } else { none }
 }
@@ -30,17 +39,30 @@ fn search<K: Key + Copy + Owned>(
   limit: Int,
   identity: fn(Convoy) -> K,
 ) -> Search {
+  claim if result is :found(orders) { wins(land, start, orders) }
+
   if start.has_won(land) { return :found([]) }
 
-  var visits: List<Visit> = [Visit { trucks: start, link: none }]
+  var visits: List<Visit> = [Visit { trucks: start, link: none, path: proof_only([]) }]
   var seen = Set.of([identity(start)]), from = 0
   while from < visits.size {
+    invariant 0 <= from and are_linked(visits) and are_unwon_positions(land, start, visits)
+
     if visits.size > limit { return :gave_up }
     for way in Direction.all {
+      invariant from < visits.size
+        and are_linked(visits)
+        and are_unwon_positions(land, start, visits)
+
       trucks = Leg(land, visits[from].trucks, way).end
       if seen.has(identity(trucks)) { continue }
       seen.add(identity(trucks))
-      visits.push(Visit { trucks, link: Link { from, way } })
+      visits.push(Visit {
+        trucks,
+        link: Link { from, way },
+        path: proof_only(visits[from].path + [way]),
+      })
+
       if trucks.has_won(land) { return :found(orders_to_last(visits)) }
     }
 
@@ -51,8 +73,14 @@ fn search<K: Key + Copy + Owned>(
 }
 
 fn orders_to_last(visits: [Visit]) -> List<Direction> {
+  proved require visits.size > 0 and are_linked(visits)
+  claim result == visits[visits.size - 1].path
+
   var orders = List<Direction>(), at = visits.size - 1
   while visits[at].link is some(link) {
+    invariant 0 <= at < visits.size
+    invariant visits[at].path + orders.reversed() == visits[visits.size - 1].path
+
     orders.push(link.way)
     at = link.from
   }

@@ -13,6 +13,10 @@ pub spec fn played(land: Desert, start: Convoy, orders: [Direction]) -> Convoy {
   if before.has_won(land) { before } else { Leg(land, before, way).end }
 }
 
+pub spec fn wins(land: Desert, start: Convoy, orders: [Direction]) -> Bool {
+  played(land, start, orders).has_won(land)
+}
+
 // The orders that changed something.
 spec fn counted(land: Desert, start: Convoy, orders: [Direction]) -> [Direction] {
   way = orders.last() else return []
