@@ -2,7 +2,7 @@
 import ./convoy { Convoy }
 import ./desert { Desert, Direction }
 import ./leg { Leg }
-import ./trip { played, wins }
+import ./trip { can_be_won, played, takes_at_least, wins }
 
 part solver_proof
 
@@ -19,6 +19,8 @@ data Visit { trucks: Convoy, link: Link?, path: ProofOnly<List<Direction>> }
 // Gives up once it has seen more than `limit` positions.
 pub fn solve(land: Desert, start: Convoy, limit: Int = most_positions) -> Search {
   claim if result is :found(orders) { wins(land, start, orders) }
+  claim if result is :found(orders) { takes_at_least(land, start, orders.size) }
+  claim if result is :hopeless { not can_be_won(land, start) }
 
   search(land, start, limit, trucks => trucks)
 }
@@ -39,20 +41,53 @@ fn search<K: Key + Copy + Owned>(
   limit: Int,
   identity: fn(Convoy) -> K,
 ) -> Search {
+  spec is_exact = every one: Convoy {
+    every other: Convoy {
+      if identity(one) == identity(other) { one == other }
+    }
+  }
+
   claim if result is :found(orders) { wins(land, start, orders) }
+
+  // If no two positions are taken for one, it misses no win.
+  claim if is_exact and result is :found(orders) { takes_at_least(land, start, orders.size) }
+  claim if is_exact and result is :hopeless { not can_be_won(land, start) }
 
   if start.has_won(land) { return :found([]) }
 
   var visits: List<Visit> = [Visit { trucks: start, link: none, path: proof_only([]) }]
   var seen = Set.of([identity(start)]), from = 0
   while from < visits.size {
-    invariant 0 <= from and are_linked(visits) and are_unwon_positions(land, start, visits)
+    invariant 0 <= from <= visits.size
+      and are_linked(visits)
+      and are_unwon_positions(land, start, visits)
+    invariant is_breadth_first(visits, from)
+    invariant every key in seen {
+      any visit in visits { identity(visit.trucks) == key }
+    }
+
+    invariant if is_exact { are_explored(land, visits, from) }
 
     if visits.size > limit { return :gave_up }
-    for way in Direction.all {
+    spec depth = visits[from].path.size
+    spec here = visits[from].trucks
+    proof if is_exact { no_win_is_nearer(land, start, visits, from) }
+    for tried, way in Direction.all {
       invariant from < visits.size
         and are_linked(visits)
         and are_unwon_positions(land, start, visits)
+      invariant visits[from].path.size == depth and visits[from].trucks == here
+      invariant is_breadth_first(visits, from)
+      invariant every key in seen {
+        any visit in visits { identity(visit.trucks) == key }
+      }
+
+      invariant if is_exact { are_explored(land, visits, from) }
+      invariant if is_exact {
+        every earlier in Direction.all[..tried] {
+          is_reached(visits, Leg(land, here, earlier).end, depth + 1)
+        }
+      }
 
       trucks = Leg(land, visits[from].trucks, way).end
       if seen.has(identity(trucks)) { continue }
@@ -69,6 +104,7 @@ fn search<K: Key + Copy + Owned>(
     from += 1
   }
 
+  proof if is_exact { no_win_is_left(land, start, visits) }
   :hopeless
 }
 

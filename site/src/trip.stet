@@ -17,6 +17,16 @@ pub spec fn wins(land: Desert, start: Convoy, orders: [Direction]) -> Bool {
   played(land, start, orders).has_won(land)
 }
 
+pub spec fn can_be_won(land: Desert, start: Convoy) -> Bool {
+  any orders: List<Direction> { wins(land, start, orders) }
+}
+
+pub spec fn takes_at_least(land: Desert, start: Convoy, count: Int) -> Bool {
+  every orders: List<Direction> {
+    if wins(land, start, orders) { orders.size >= count }
+  }
+}
+
 // The orders that changed something.
 spec fn counted(land: Desert, start: Convoy, orders: [Direction]) -> [Direction] {
   way = orders.last() else return []
