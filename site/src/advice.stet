@@ -2,13 +2,24 @@
 import ./desert { Direction }
 import ./route { Route }
 import ./solver
-import ./trip { Trip }
+import ./trip { Trip, can_be_won, played, takes_at_least, wins }
 
 pub type Advice = head(way: Direction, orders_left: Int) | undo(count: Int) | unsure
 
 // Gives the next order of a shortest win, or else the fewest orders to undo for there to be one.
 // It's unsure if a search sees more than `limit` positions.
 pub fn advise(charted: Route, orders: [Direction], limit: Int = solver.most_positions) -> Advice {
+  claim if result is :head(way, orders_left) {
+    begins_shortest_win(charted, orders, way, orders_left)
+  }
+
+  // It never says "You can't finish from here" wrongly, or sends the player back too far.
+  claim if result is :undo(count) {
+    0 < count <= orders.size
+      and can_finish(charted, orders[..orders.size - count])
+      and every fewer in 0..count { not can_finish(charted, orders[..orders.size - fewer]) }
+  }
+
   for undone in 0..=orders.size {
     trucks = Trip(charted, orders[..orders.size - undone]).trucks
     match solver.solve(charted.land, trucks, limit: limit) {
@@ -20,6 +31,22 @@ pub fn advise(charted: Route, orders: [Direction], limit: Int = solver.most_posi
   }
 
   :unsure
+}
+
+spec fn can_finish(charted: Route, orders: [Direction]) -> Bool {
+  can_be_won(charted.land, played(charted.land, charted.start, orders))
+}
+
+spec fn begins_shortest_win(
+  charted: Route,
+  orders: [Direction],
+  way: Direction,
+  size: Int,
+) -> Bool {
+  trucks = played(charted.land, charted.start, orders)
+  takes_at_least(charted.land, trucks, size) and any rest: List<Direction> {
+    rest.size == size and rest.first() == way and wins(charted.land, trucks, rest)
+  }
 }
 
 pub fn Advice.words(self) -> Text {
