@@ -1,4 +1,4 @@
-import test_tabs { css, open_tab, wait }
+import test_tabs { css, open_blank_tab, open_tab, wait }
 import ./driving { drive, orders_shown, tanks }
 
 with test_tabs
@@ -97,4 +97,14 @@ test "a survey that's left before it ends opens nothing, and says nothing" {
   tab.back()
   wait(2s)
   expect tab.is_visible("3. Soft Going") and not tab.is_visible(sandstorm)
+}
+
+test "today's run goes by the player's own date" {
+  // The test's clock starts on 1 March, just after 09:00 UTC.
+  (zone, date) = each(("Pacific/Honolulu", "2027-02-28"), ("Asia/Tokyo", "2027-03-01"))
+  tab = open_blank_tab()
+  tab.set_time_zone(zone)
+  tab.visit("/")
+  tab.click("Routes")
+  expect tab.attribute(css(".daily"), "href")?.ends_with("?day={date}") == true
 }

@@ -53,6 +53,9 @@ pub fn Trip.new(route: Route, orders: [Direction]) -> Trip {
   claim are_legs_from(route.land, route.start, result.legs)
   claim result.trucks == (result.legs.last()?.end else route.start)
 
+  // The orders that were counted lead to the same place again, so they're all that a save needs.
+  claim played(route.land, route.start, result.orders()) == result.trucks
+
   var legs = List<Leg>(), trucks = route.start
   for given, way in orders {
     invariant trucks == played(route.land, route.start, orders[..given])
