@@ -114,7 +114,6 @@ fn orders_to_last(visits: [Visit]) -> List<Direction> {
 
   var orders = List<Direction>(), at = visits.size - 1
   while visits[at].link is some(link) {
-    invariant 0 <= at < visits.size
     invariant visits[at].path + orders.reversed() == visits[visits.size - 1].path
 
     orders.push(link.way)
