@@ -108,12 +108,32 @@ pub fn Convoy.meeting_places(self, way: Direction) -> Places {
     }
   }
 
+  claim every truck in 0..truck_count {
+    every other in 0..truck_count {
+      if are_together(self, truck, other, way) { result[truck] == result[other] }
+    }
+  }
+
   claim every group: Group {
     if is_separate(self, group, way) { meets_apart(result, group) }
   }
 
   var meetings = @places
-  for truck in 0..truck_count { meetings[truck] = @front_of_queue(@places[truck], way) }
+  for truck in 0..truck_count {
+    invariant every done in 0..truck { meetings[done] == @front_of_queue(@places[done], way) }
+
+    meetings[truck] = @front_of_queue(@places[truck], way)
+  }
+
+  // The claims are far quicker to prove for one pair of trucks at a time.
+  prove every truck in 0..truck_count {
+    every other in 0..truck_count {
+      is_right_to_meet(self, truck, other, way, meetings[truck] == meetings[other])
+    }
+  } by {
+    fronts_are_right(self, truck, other, way)
+  }
+
   meetings
 }
 
@@ -139,6 +159,28 @@ fn Convoy.front_of_queue(self, square: Square, way: Direction) -> Square {
 
   next = square.toward(way)
   if @is_blocking(next) { @front_of_queue(next, way) } else { square }
+}
+
+// Two trucks that stopped together have to meet, and two from separate groups mustn't.
+spec fn is_right_to_meet(
+  convoy: Convoy,
+  truck: Int,
+  other: Int,
+  way: Direction,
+  do_meet: Bool,
+) -> Bool {
+  if not do_meet { return not are_together(convoy, truck, other, way) }
+  (other == truck or not is_alone(convoy, truck, way)) and every group: Group {
+    if is_separate(convoy, group, way) { group[truck] == group[other] }
+  }
+}
+
+proof fn fronts_are_right(convoy: Convoy, truck: Int, other: Int, way: Direction) {
+  require 0 <= truck < truck_count and 0 <= other < truck_count
+
+  spec front = convoy.front_of_queue(convoy.places[truck], way)
+  spec other_front = convoy.front_of_queue(convoy.places[other], way)
+  claim is_right_to_meet(convoy, truck, other, way, front == other_front)
 }
 
 spec fn is_ahead(place: Square, square: Square, way: Direction) -> Bool {

@@ -39,6 +39,9 @@ pub fn Leg.new(desert: Desert, start: Convoy, way: Direction) -> Leg {
     decreases stopped.tanks.sum()
     invariant every truck in 0..truck_count { stopped.tanks[truck] <= start.tanks[truck] }
 
+    // The prover can find these by itself, but takes much longer.
+    invariant stopped == (steps.last() else start) and are_steps_from(desert, start, way, steps)
+
     next = stopped.rolled(desert, way, steps.is_empty())
     if next.burned == stopped.burned { break }
     stopped = next

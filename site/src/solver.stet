@@ -58,10 +58,7 @@ fn search<K: Key + Copy + Owned>(
   var visits: List<Visit> = [Visit { trucks: start, link: none, path: proof_only([]) }]
   var seen = Set.of([identity(start)]), from = 0
   while from < visits.size {
-    invariant 0 <= from <= visits.size
-      and are_linked(visits)
-      and are_unwon_positions(land, start, visits)
-    invariant is_breadth_first(visits, from)
+    invariant from <= visits.size and is_on_track(land, start, visits, from)
     invariant every key in seen {
       any visit in visits { identity(visit.trucks) == key }
     }
@@ -73,11 +70,8 @@ fn search<K: Key + Copy + Owned>(
     spec here = visits[from].trucks
     proof if is_exact { no_win_is_nearer(land, start, visits, from) }
     for tried, way in Direction.all {
-      invariant from < visits.size
-        and are_linked(visits)
-        and are_unwon_positions(land, start, visits)
+      invariant from < visits.size and is_on_track(land, start, visits, from)
       invariant visits[from].path.size == depth and visits[from].trucks == here
-      invariant is_breadth_first(visits, from)
       invariant every key in seen {
         any visit in visits { identity(visit.trucks) == key }
       }

@@ -1,6 +1,13 @@
 // What the search keeps true as it goes. None of this runs.
 part of solver
 
+spec fn is_on_track(land: Desert, start: Convoy, visits: [Visit], from: Int) -> Bool {
+  from >= 0
+    and are_linked(visits)
+    and are_unwon_positions(land, start, visits)
+    and is_breadth_first(visits, from)
+}
+
 // Following a visit's links back spells out its path.
 spec fn are_linked(visits: [Visit]) -> Bool {
   every at, visit in visits {
