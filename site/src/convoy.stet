@@ -199,6 +199,11 @@ pub fn Convoy.shared(self, way: Direction) -> Convoy {
     }
   }
 
+  // That goes for the two ends of a queue too, since all of it has one meeting place.
+  claim every place in @meeting_places(way) {
+    sharing.is_even_at(result.tanks, @meeting_places(way), place)
+  }
+
   // A truck that met nobody keeps what it had.
   claim every truck in 0..truck_count {
     if is_alone(self, truck, way) { result.tanks[truck] == @tanks[truck] }
