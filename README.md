@@ -31,19 +31,43 @@ The brief leaves these open, so they were decided here:
 - Any truck can deliver the mail.
 - An order that moves no truck and no fuel isn't counted.
 
+Players rely on these too:
+
+6. A route's id always means the same map, trucks and par, since scores are saved under it. Its title is free to change.
+7. A date always means the same route, since an address and a score name only the date.
+8. Pars and hints are true. If a search is too long, the scout says "I can't see that far".
+
 ## What's proved
-These hold for any map, any fuel and any orders, in calls that return. It isn't proved that the code never panics.
-- No tank goes below nothing, and tanks plus burned equals issued at every square of a drive. After any list of orders, that's still what the route issued (convoy.stet, leg.stet, trip.stet).
-- At each step a truck moves exactly when it can pay and no ridge, marker or empty truck stops it, and it then pays that square's cost. Sand costs more than gravel (convoy.stet, desert.stet). That an order is made of just those steps, and a trip of just its orders, is only tested.
-- Every order comes to an end, and fuel is shared only when no truck can go further. No truck ends up driven into a ridge, and an empty one doesn't move (leg.stet).
-- Of two trucks that stop together, the lower number ends with as much as the other, or one can more. A truck that met nobody keeps what it had, and each group keeps its total (convoy.stet, sharing.stet). That two separate groups are never taken for one is only tested.
-- The mail is delivered at the step when a truck is on the outpost. A win is exactly that and all five in depots, and three stars go to just the wins that aren't over par (convoy.stet, route.stet).
+These hold for any map, any fuel and any orders, in calls that return. It isn't proved that the code never panics, or that a search ends.
+
+**Driving** (desert, convoy, leg)
+- No tank goes below nothing, and tanks plus burned equals issued at every square of a drive. After any list of orders, that's still what the route issued.
+- At each step a truck moves exactly when it can pay and no ridge, marker or empty truck stops it. It then pays two cans for sand, or one for any other square. Which square lies in each direction, and which ground a map has there, are only tested.
+- An order is made of just those steps, each from where the last one ended, and only the first can leave a marker. It comes to an end, and fuel is shared once, when no truck can go further. No truck ends up driven into a ridge, and an empty one doesn't move.
+- The mail is delivered at the step when a truck is on the outpost. A win is exactly that and all five in depots.
+
+**Sharing** (sharing, convoy)
+- Of two trucks that stop together, even at the two ends of a queue, the lower number ends with as much as the other, or one can more.
+- Separate groups never share: any set of trucks that met no outsider keeps its total. So a truck that met nobody keeps what it had.
+
+**Trips** (trip, frames, route)
+- A trip is made of just its orders, in turn, each from where the last one ended. An order is counted exactly when it comes before the win and changes something. Playing the counted orders again leads to the same position.
+- The animation's frames hold the start, and then each order's steps and its shared tanks, in turn, with none added or left out. Choosing the frame to show and drawing it are only tested, as are the way that a truck faces and the cans that it's shown to gain.
+- Three stars go to just the counts of orders that aren't over par. That the page scores the right count is only tested.
+
+**Pars and hints** (solver, survey, advice)
+- What the solver finds is a win, by the same rules as a player's trip, and no shorter list of orders wins. If it calls a position hopeless, no list of orders wins. The quick search that screens a day's drafts is only proved to find real wins.
+- If a day has a route, it can be won in exactly its par and in no fewer orders, and the par is at least seven. That a day has one is only tested.
+- If the scout names an order, that begins a shortest win, of the length that it gives. If it says to undo, there's no win from here, there is one after undoing that many, and there's none after fewer.
+- A solver that always gave up, or a scout that was always unsure, would meet those claims. That they do answer is only tested, as are the scout's words.
 
 ## What's only tested
-- Whole runs of orders are compared with a separate, plain model, on small generated maps.
-- The solver, which gives the pars and the hints, is compared with trying every list of orders on small maps. Each of the twelve pars is checked against it.
-- Each day of 2027 has a route, with a par of seven or more. On any day, a route is solved before it's offered, and the page says so if it finds none. No test reaches that notice.
-- Page tests read back the trucks, the tanks, the ledger, the preview, the radio's words and the scores. They also cover the keys, drags with a mouse or a finger, interrupted drives, reloads, damaged saves and two tabs.
+- Whole runs of orders are compared with a separate, plain model, on the twelve routes and on generated maps of up to 12 squares by 12. Some are one square wide, so that queues form in all four directions.
+- Each of the twelve pars is checked against the proved solver. The solver is also compared with trying every list of orders on small maps.
+- Tests pin the id, map, trucks and par of the twelve routes and of every day of 2027. They also pin the map, trucks and par of a leap day and of the first and last dates, and read a logbook in today's format. One day's trucks, depot and par are read back from the page.
+- No day is known to have no route. A test reaches that notice by allowing the survey a single draft.
+- In page tests, two `tested claim`s in game.stet check after every event that the page counts just the orders that the trip does, and that the picture comes to rest on the trip's position. Generated sessions of orders, undos, redos, restarts and reloads are compared with a plain model of the history.
+- Page tests read back the trucks, the tanks, the ledger, the preview, the radio's words and the scores. They also cover the keys, drags with a mouse or a finger, interrupted drives, reloads, damaged saves, two tabs and today's date in two time zones.
 
 Nothing checks how the tones sound, and it hasn't been tried on a real phone.
 
@@ -54,6 +78,7 @@ It's all in site/src.
 |-|-|
 | desert, sharing, convoy, leg, trip, route | The rules, with no vars or views |
 | campaign, survey, solver, advice | The twelve routes, the daily one, and the search behind pars and hints |
+| solver_proof | The invariants and lemmas behind the solver's claims |
 | frames, chatter | A trip as an animation, and as words on the radio |
 | game, progress, navigation, scout, controls, beeps | The page's state |
 | app, map/, panels/, dialogs/ | The views |
