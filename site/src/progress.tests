@@ -49,3 +49,24 @@ test "a logbook that an earlier version saved is still read" {
   expect tab.texts(css(".score small"))[10] == "Par 14 · best 15"
   expect tab.is_visible("2 of 36 stars")
 }
+
+test "a tab that was left open goes on from the drive that another has made since" {
+  forgotten = open_tab("/?route=12")
+  other = open_tab("/?route=12")
+  drive(other, "NESNSN")
+  other.close()
+  drive(forgotten, "S")
+  forgotten.reload()
+  expect orders_shown(forgotten) == "↑→↓↑↓↑↓"
+}
+
+test "Undo in a tab that was left open takes back one order of the other's drive, and not all" {
+  forgotten = open_tab("/?route=12")
+  drive(forgotten, "N")
+  other = open_tab("/?route=12")
+  drive(other, "ESNSN")
+  other.close()
+  forgotten.click("Undo")
+  forgotten.reload()
+  expect orders_shown(forgotten) == "↑→↓↑↓"
+}
