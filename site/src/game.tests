@@ -17,21 +17,25 @@ fn Session.change_to(edit self, given: List<Direction>) {
   @at += 1
 }
 
+// What the browser keeps. A drive that has won is over.
+fn Session.kept(self, charted: Route) -> List<Direction> {
+  if Trip(charted, @given()).trucks.has_won(charted.land) { [] } else { @given() }
+}
+
+fn resumed(kept: [Direction]) -> Session {
+  var session = Session {}
+  for count in 1..=kept.size { session.change_to(kept[..count]) }
+  session
+}
+
+fn Session.arrows(self) -> Text { @given().map(way => ["↑", "→", "↓", "←"][Int(way)]).join("") }
+
 fn Session.press(edit self, charted: Route, press: Press) {
   match press {
     :z => @at = max(@at - 1, 0)
     :y => @at = min(@at + 1, @versions.size - 1)
     :r => @change_to([])
-    :reload => {
-      kept = if Trip(charted, @given()).trucks.has_won(charted.land) {
-        List<Direction>()
-      } else {
-        @given()
-      }
-
-      self = Session {}
-      for count in 1..=kept.size { @change_to(kept[..count]) }
-    }
+    :reload => self = resumed(@kept(charted))
     else => @change_to(Trip(charted, @given() + [Direction.all[Int(press)]]).orders())
   }
 }
@@ -52,8 +56,33 @@ test "whatever is pressed while the trucks roll, the page ends up showing what t
 
     wait(4s)
     trucks = Trip(charted, session.given()).trucks
-    expect orders_shown(tab) == session.given().map(way => ["↑", "→", "↓", "←"][Int(way)]).join("")
+    expect orders_shown(tab) == session.arrows()
     expect tab.texts(css(".tank .place")) == trucks.places.map(place => place.name())
     expect tanks(tab) == trucks.tanks.map(cans => "{cans}").join(" ")
+  }
+}
+
+type TabIndex = Int where 0 <= it < 3
+
+test "whatever is pressed in whichever tab, each route has one drive, and the rest are left alone" (
+  turns: [(TabIndex, Press); 8],
+) {
+  set_time_limit(180s)
+  indexes = [0, 0, 3]
+  tabs = indexes.map(index => open_tab("/?route={index + 1}"))
+  var sessions = List.filled(3, Session {})
+  for (active, press) in turns {
+    charted = campaign.routes[indexes[active]]
+    if press == :reload { tabs[active].reload() } else { tabs[active].press(press.name) }
+    sessions[active].press(charted, press)
+    kept = sessions[active].kept(charted)
+    wait(10ms)
+    for i, tab in tabs {
+      if indexes[i] == indexes[active] and sessions[i].kept(charted) != kept {
+        sessions[i] = resumed(kept)
+      }
+
+      expect orders_shown(tab) == sessions[i].arrows()
+    }
   }
 }
