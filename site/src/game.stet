@@ -76,6 +76,15 @@ pub fn open(charted: Route) {
   show_latest()
 }
 
+// A route has one saved drive. If another tab changes it, this one has to follow, or its next
+// save would erase that work. A win leaves no drive saved.
+task follow_other_tabs {
+  restart on progress.unfinished(@route)
+
+  own_save: List<Direction> = if @has_won { [] } else { @orders }
+  if progress.unfinished(@route) != own_save { open(@route) }
+}
+
 fn next_leg(way: Direction) -> Leg { Leg(@route.land, @trip.trucks, way) }
 
 pub fn take_aim(way: Direction?) { @aim = way }

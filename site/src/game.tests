@@ -1,3 +1,4 @@
+import random
 import test_tabs { css, open_tab, wait }
 import ./driving { orders_shown, tanks }
 
@@ -62,16 +63,14 @@ test "whatever is pressed while the trucks roll, the page ends up showing what t
   }
 }
 
-type TabIndex = Int where 0 <= it < 3
-
-test "whatever is pressed in whichever tab, each route has one drive, and the rest are left alone" (
-  turns: [(TabIndex, Press); 8],
-) {
+test "whatever is pressed in whichever tab, each route has one drive, and the rest are left alone" {
   set_time_limit(180s)
+  var rng = random.new(each(0..8))
   indexes = [0, 0, 3]
   tabs = indexes.map(index => open_tab("/?route={index + 1}"))
   var sessions = List.filled(3, Session {})
-  for (active, press) in turns {
+  for _ in 0..60 {
+    (active, press) = (rng.below(tabs.size), Press.all[rng.below(Press.all.size)])
     charted = campaign.routes[indexes[active]]
     if press == :reload { tabs[active].reload() } else { tabs[active].press(press.name) }
     sessions[active].press(charted, press)

@@ -1,4 +1,4 @@
-import test_tabs { css, open_tab }
+import test_tabs { css, open_tab, wait }
 import ./driving { drive, orders_shown, tanks }
 
 with test_tabs
@@ -69,4 +69,39 @@ test "Undo in a tab that was left open takes back one order of the other's drive
   forgotten.click("Undo")
   forgotten.reload()
   expect orders_shown(forgotten) == "↑→↓↑↓"
+}
+
+test "a tab that slept through another's drive catches up with it, and doesn't erase it" {
+  key = each("up", "left", "z", "r")
+  tab = open_tab("/?route=1")
+  drive(tab, "ES")
+  saved = `{"unfinished": {"radio-check": ["south", "east", "north"]}}`
+  tab.store(:local, "logbook", saved, is_heard: false)
+  tab.press(key)
+  expect orders_shown(tab) == "↓→↑"
+  tab.reload()
+  expect orders_shown(tab) == "↓→↑"
+
+  // West wins from what the tab was showing, so that still scores.
+  expect tab.count(css(".briefing .earned")) == (if key == "left" { 3 } else { 0 })
+}
+
+test "a win stays in its own tab, and another tab on that route is ready to drive it again" {
+  (winner, other) = (open_tab("/?route=1"), open_tab("/?route=1"))
+  drive(winner, "ESW")
+  drive(open_tab("/?route=2"), "N")
+  expect winner.is_visible("The mail got through") and orders_shown(winner) == "→↓←"
+  expect orders_shown(other) == "" and other.count(css(".briefing .earned")) == 3
+}
+
+test "a drive that can't be saved goes on, and the player is told" {
+  tab = open_tab("/?route=12")
+  drive(tab, "N")
+  tab.set_storage_full(true)
+  drive(tab, "ES")
+  tab.hide()
+  tab.show()
+  wait(1s)
+  expect orders_shown(tab) == "↑→↓"
+  expect tab.is_visible("Your changes couldn't be saved on this device.")
 }
