@@ -45,3 +45,14 @@ test "a finger's swipe sends an order" {
   tab.finger_up()
   expect orders_shown(tab) == "↓"
 }
+
+test "a drag that Escape called off stays off, though the hand shakes as it lets go" {
+  tab = open_tab("/")
+  tab.point_at(css(".board"), 200.0, 200.0)
+  tab.pointer_down()
+  tab.point_at(css(".board"), 300.0, 200.0)
+  tab.press("escape")
+  tab.point_at(css(".board"), 301.0, 200.0)
+  tab.pointer_up()
+  expect orders_shown(tab) == ""
+}
