@@ -1,4 +1,4 @@
-import test_tabs { css, open_blank_tab, open_tab }
+import test_tabs { BrowserTab, css, open_blank_tab, open_tab }
 import ../driving { orders_shown }
 
 with test_tabs
@@ -55,4 +55,41 @@ test "a drag that Escape called off stays off, though the hand shakes as it lets
   tab.point_at(css(".board"), 301.0, 200.0)
   tab.pointer_up()
   expect orders_shown(tab) == ""
+}
+
+type Interruption = escape | order | look | undo | restart | other_tab | other_route
+
+fn interrupt(tab: BrowserTab, interruption: Interruption) {
+  match interruption {
+    :escape => tab.press("escape")
+    :order => tab.press("up")
+    :look => tab.press("shift+up")
+    :undo => tab.press("z")
+    :restart => tab.press("r")
+    :other_tab => tab.store(:local, "logbook", `{"unfinished": {"radio-check": ["north"]}}`)
+    :other_route => tab.back()
+  }
+}
+
+test "whatever interrupts a drag ends it, wherever it goes on to, and the next drag works" {
+  set_time_limit(120s)
+  interruption = each(Interruption.all)
+  (x, y) = each((303.0, 200.0), (60.0, 200.0))
+  tab = open_tab("/?route=2")
+  tab.click("Routes")
+  tab.click(css("a[href$='route=1']"))
+  tab.press("down")
+
+  tab.finger_down(css(".board"), 200.0, 200.0)
+  tab.finger_move(css(".board"), 300.0, 200.0)
+  interrupt(tab, interruption)
+  given = orders_shown(tab)
+  tab.finger_move(css(".board"), x, y)
+  tab.finger_up()
+  expect orders_shown(tab) == given
+
+  tab.finger_down(css(".board"), 200.0, 200.0)
+  tab.finger_move(css(".board"), 300.0, 200.0)
+  tab.finger_up()
+  expect orders_shown(tab) == given + "→"
 }
