@@ -20,6 +20,12 @@ fn direction_of(dx: F64, dy: F64) -> Direction? {
   if dy > 0.0 { :south } else { :north }
 }
 
+// Escape, or anything else that takes the aim from a drag, calls that drag off for good.
+fn end_if_called_off() {
+  (dx, dy) = @dragged else return
+  if game.aim != direction_of(dx, dy) { @dragged = none }
+}
+
 pub fn press(event: PointerEvent) {
   @pointers.press(event)
   @dragged = if @pointers.count() == 1 and event.button == 0 { (0.0, 0.0) } else { none }
@@ -28,6 +34,7 @@ pub fn press(event: PointerEvent) {
 
 pub fn move(event: PointerEvent) {
   motion = @pointers.move(event) else return
+  end_if_called_off()
   (dx, dy) = @dragged else return
   @dragged = (dx + motion.dx, dy + motion.dy)
   game.take_aim(direction_of(dx + motion.dx, dy + motion.dy))
@@ -35,10 +42,9 @@ pub fn move(event: PointerEvent) {
 
 pub fn lift(event: PointerEvent) {
   @pointers.lift(event)
+  end_if_called_off()
   (dx, dy) = @dragged.take() else return
-
-  // Escape or another key may have called the order off.
-  if direction_of(dx, dy) is some(way) and game.aim == way { game.send(way) }
+  if direction_of(dx, dy) is some(way) { game.send(way) }
 }
 
 pub fn cancel(event: PointerEvent) {
