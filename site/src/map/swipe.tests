@@ -1,4 +1,4 @@
-import test_tabs { BrowserTab, css, open_blank_tab, open_tab }
+import test_tabs { BrowserTab, css, open_blank_tab, open_tab, wait }
 import ../driving { orders_shown }
 
 with test_tabs
@@ -92,4 +92,19 @@ test "whatever interrupts a drag ends it, wherever it goes on to, and the next d
   tab.finger_move(css(".board"), 300.0, 200.0)
   tab.finger_up()
   expect orders_shown(tab) == given + "→"
+}
+
+test "a finger that's lifted while a day is being surveyed doesn't spoil later swipes" {
+  tab = open_tab("/?day=2027-01-08")
+  tab.click("Routes")
+  tab.click(css("a[href$='route=1']"))
+  tab.finger_down(css(".board"), 200.0, 200.0)
+  tab.back()
+  expect tab.is_visible("Surveying the desert…")
+  tab.finger_up()
+  wait(1s)
+  tab.finger_down(css(".board"), 200.0, 200.0)
+  tab.finger_move(css(".board"), 200.0, 300.0)
+  tab.finger_up()
+  expect orders_shown(tab) == "↓"
 }
