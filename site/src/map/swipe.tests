@@ -108,3 +108,31 @@ test "a finger that's lifted while a day is being surveyed doesn't spoil later s
   tab.finger_up()
   expect orders_shown(tab) == "↓"
 }
+
+type Meanwhile = nothing | second_finger | dialog | survey
+
+test "however a touch ends, and whatever happened during it, the next swipe sends its order" {
+  set_time_limit(120s)
+  (meanwhile, is_canceled) = (each(Meanwhile.all), each(false, true))
+  tab = open_tab("/?day=2027-01-08")
+  tab.click("Routes")
+  tab.click(css("a[href$='route=1']"))
+  tab.finger_down(css(".board"), 200.0, 200.0)
+  match meanwhile {
+    :nothing => {}
+    :second_finger => {
+      tab.finger_down(css(".board"), 300.0, 300.0, finger: 2)
+      tab.finger_up(finger: 2)
+    }
+    :dialog => tab.press_in("Rules", "enter")
+    :survey => tab.back()
+  }
+
+  if is_canceled { tab.cancel_touch() } else { tab.finger_up() }
+  tab.press("escape")
+  wait(1s)
+  tab.finger_down(css(".board"), 200.0, 200.0)
+  tab.finger_move(css(".board"), 200.0, 300.0)
+  tab.finger_up()
+  expect orders_shown(tab) == "↓"
+}
