@@ -17,14 +17,15 @@ pub view Chart(land: Desert, children: view(), ...svg) {
 
 pub view Board() {
   live land = game.route.land
+  live drags = swipe.drags()
 
   <div
     class="board"
     style.--frame-time="{game.frame_time.ms()}ms"
-    on.pointerdown={swipe.press(event)}
-    on.pointermove={swipe.move(event)}
-    on.pointerup={swipe.lift(event)}
-    on.pointercancel={swipe.cancel(event)}
+    on.pointerdown={@drags.press(event)}
+    on.pointermove={@drags.move(event)}
+    on.pointerup={@drags.lift(event)}
+    on.pointercancel={@drags.cancel(event)}
   >
     <Chart land={@land} role="img" aria-label="Map">
       <Margins land={@land}/>
