@@ -46,3 +46,12 @@ test "following the hints wins a route at par" {
   wait(3s)
   expect tab.count(css(".postcard .earned")) == 3
 }
+
+test "an order that does nothing is still answered after a hint" {
+  tab = open_tab("/")
+  drive(tab, "E")
+  tab.press("h")
+  wait(1s)
+  drive(tab, "E")
+  expect radio_says(tab) == "Nobody can go east. That order wasn't counted."
+}
