@@ -55,3 +55,34 @@ test "an order that does nothing is still answered after a hint" {
   drive(tab, "E")
   expect radio_says(tab) == "Nobody can go east. That order wasn't counted."
 }
+
+type Call = idle_order | hint | pause
+
+test "of hints and idle orders, the radio always tells of the latest" {
+  tab = open_tab("/")
+  drive(tab, "E")
+  var expected = radio_says(tab), is_looking = false
+  for call in [each(Call.all), each(Call.all), each(Call.all)] {
+    match call {
+      :idle_order => {
+        tab.press("right")
+        expected = "Nobody can go east. That order wasn't counted."
+      }
+      :hint => {
+        tab.press("h")
+        expected = "Scout here. Having a look…"
+        is_looking = true
+      }
+      :pause => {
+        wait(1s)
+        if is_looking {
+          expected = "Scout here. Head south. You can finish in 2 orders from here."
+        }
+
+        is_looking = false
+      }
+    }
+
+    expect radio_says(tab) == expected
+  }
+}
