@@ -18,7 +18,7 @@ pub var history = undo.History<List<Direction>>.new()
 // An order takes effect at once, and the picture catches up with it a frame at a time.
 pub var playhead = 0
 
-// The latest order, if it did nothing.
+// The latest order, if it did nothing and the radio has had no news since.
 pub var refused: Direction? = none
 
 // The order that the player is weighing up.
@@ -104,6 +104,8 @@ pub fn send(way: Direction) {
   beeps.play(:order)
   roll()
 }
+
+pub fn forget_refusal() { @refused = none }
 
 pub fn undo_order() {
   if @history.undo(edit @orders) { finish_jump() }

@@ -4,19 +4,26 @@ import ./advice { Advice, advise }
 import ./game
 
 pub var hint: Advice? = none
+pub live is_searching = look.running
 
-pub action ask() {
+pub fn ask() {
+  game.forget_refusal()
+  look()
+}
+
+action look() {
   skip if running
 
   if game.has_won { return }
   (charted, orders) = (game.route, game.orders)
   @hint = await worker.run(() => advise(charted, orders)) else advise(charted, orders)
+  game.forget_refusal()
 }
 
 // A hint is about one position, so it's dropped when that changes, even if it hasn't come yet.
 task forget {
   restart on game.route.id, game.orders
 
-  ask.stop()
+  look.stop()
   @hint = none
 }

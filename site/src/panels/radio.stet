@@ -11,8 +11,11 @@ const greeting: List<Text> = ["Five trucks standing by.", "Press an arrow, or dr
 live transcript = latest_lines()
 
 fn latest_lines() -> List<Text> {
-  if scout.ask.running { return ["Scout here.", "Having a look…"] }
-  if scout.hint is some(hint) { return ["Scout here.", hint.words()] }
+  if game.refused is none {
+    if scout.is_searching { return ["Scout here.", "Having a look…"] }
+    if scout.hint is some(hint) { return ["Scout here.", hint.words()] }
+  }
+
   if game.is_stuck and not game.is_rolling {
     return ["Mayday! Nobody can move.", "Undo, or restart."]
   }
