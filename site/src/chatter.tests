@@ -26,3 +26,8 @@ test "trucks whose tanks are even already report no sharing" {
 }
 
 expect names([0, 1, 2, 3, 4]) == "All five"
+
+test "a truck that can't pay its way off a marker says so, though another drives on" {
+  expect eastward("!~#..#.", [0, 3, 6, 6, 6], [1, 5, 2, 2, 2])
+    == ["One couldn't pay for the sand.", "East: burned 1 can. Over."]
+}
