@@ -79,6 +79,19 @@ pub fn Leg.affects(self, truck: Int) -> Bool {
   @moves(truck) or @end.tanks[truck] != @start.tanks[truck]
 }
 
+// Why a truck went no further.
 pub fn Leg.halt(self, desert: Desert, truck: Int) -> Halt {
+  spec here = @stopped.places[truck]
+  spec fuel = @stopped.tanks[truck]
+
+  // The reason is true. A marker stops a truck that comes to it, and not one that began on it.
+  claim match result {
+    :empty => fuel == 0
+    :marker => desert.ground_at(here).has_marker and @moves(truck)
+    :ridge => desert.ground_at(here.toward(@way)) == :ridge
+    :stranded_truck => @stopped.is_blocking(here.toward(@way))
+    :short_of_fuel => desert.ground_at(here.toward(@way)) == :sand and fuel == 1
+  }
+
   @stopped.halt(desert, truck, @way, @steps.is_empty()) else panic("every truck has halted")
 }
