@@ -93,5 +93,5 @@ pub fn Leg.halt(self, desert: Desert, truck: Int) -> Halt {
     :short_of_fuel => desert.ground_at(here.toward(@way)) == :sand and fuel == 1
   }
 
-  @stopped.halt(desert, truck, @way, @steps.is_empty()) else panic("every truck has halted")
+  @stopped.halt(desert, truck, @way, not @moves(truck)) else panic("every truck has halted")
 }

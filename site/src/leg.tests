@@ -86,8 +86,12 @@ fn expect_as_plain_model(land: Desert, take plain: List<PlainTruck>, orders: [Di
 
   var trucks = Convoy(places, tanks)
   for way in orders {
-    trucks = Leg(land, trucks, way).end
+    leg = Leg(land, trucks, way)
+    trucks = leg.end
     drive_plainly(land, edit plain, way)
+
+    // The claim on `halt` doesn't say that it has an answer for every truck.
+    for i, truck in plain { expect (leg.halt(land, i) == :empty) == (truck.fuel == 0) }
     share_plainly(edit plain, way)
     for i, truck in plain {
       expect trucks.places[i] == truck.at and trucks.tanks[i] == truck.fuel
