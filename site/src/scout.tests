@@ -86,3 +86,13 @@ test "of hints and idle orders, the radio always tells of the latest" {
     expect radio_says(tab) == expected
   }
 }
+
+test "the scout helps after a first order that leaves too much to search" {
+  set_time_limit(120s)
+  tab = open_tab("/?day=2027-01-08")
+  wait(1s)
+  drive(tab, "E")
+  tab.press("h")
+  wait(1s)
+  expect radio_says(tab).contains("Undo 1 order")
+}
