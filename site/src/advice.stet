@@ -20,6 +20,11 @@ pub fn advise(charted: Route, orders: [Direction], limit: Int = solver.most_posi
       and every fewer in 0..count { not can_finish(charted, orders[..orders.size - fewer]) }
   }
 
+  // Wherever the player has got to, there's advice, so long as the solver can win from the start.
+  claim if solver.solve(charted.land, charted.start, limit: limit) is :found(_) {
+    (result == :unsure) == wins(charted.land, charted.start, orders)
+  }
+
   for undone in 0..=orders.size {
     trucks = Trip(charted, orders[..orders.size - undone]).trucks
     match solver.solve(charted.land, trucks, limit: limit) {

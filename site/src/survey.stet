@@ -27,6 +27,9 @@ const search_limit = 600
 pub fn route_for(day: time.Date, drafts: Int = most_drafts) -> Route? {
   claim if result is some(charted) { has_true_par(charted) and charted.par >= 7 }
 
+  // So the scout always has advice on it.
+  claim if result is some(charted) { solver.solve(charted.land, charted.start) is :found(_) }
+
   var rng = random.new(day.year * 10_000 + day.month * 100 + day.day)
   for _ in 0..drafts {
     if vetted(draft(edit rng, day), edit rng) is some(charted) { return charted }
