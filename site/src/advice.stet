@@ -4,10 +4,14 @@ import ./route { Route }
 import ./solver
 import ./trip { Trip, can_be_won, played, takes_at_least, wins }
 
-pub type Advice = head(way: Direction, orders_left: Int) | undo(count: Int) | unsure
+pub type Advice =
+  | head(way: Direction, orders_left: Int)
+  | undo(count: Int)
+  | turn_back(count: Int)
+  | unsure
 
 // Gives the next order of a shortest win, or else the fewest orders to undo for there to be one.
-// It's unsure if a search sees more than `limit` positions.
+// If a search sees more than `limit` positions, it turns back to the nearest win that it can see.
 pub fn advise(charted: Route, orders: [Direction], limit: Int = solver.most_positions) -> Advice {
   claim if result is :head(way, orders_left) {
     begins_shortest_win(charted, orders, way, orders_left)
@@ -20,17 +24,30 @@ pub fn advise(charted: Route, orders: [Direction], limit: Int = solver.most_posi
       and every fewer in 0..count { not can_finish(charted, orders[..orders.size - fewer]) }
   }
 
+  claim if result is :turn_back(count) {
+    0 < count <= orders.size and can_finish(charted, orders[..orders.size - count])
+  }
+
   // Wherever the player has got to, there's advice, so long as the solver can win from the start.
   claim if solver.solve(charted.land, charted.start, limit: limit) is :found(_) {
     (result == :unsure) == wins(charted.land, charted.start, orders)
   }
 
+  var is_certain = true
   for undone in 0..=orders.size {
+    invariant if is_certain {
+      every fewer in 0..undone { not can_finish(charted, orders[..orders.size - fewer]) }
+    }
+
+    invariant undone == 0 or not wins(charted.land, charted.start, orders)
+    invariant undone <= orders.size
+      or solver.solve(charted.land, charted.start, limit: limit) is not :found(_)
+
     trucks = Trip(charted, orders[..orders.size - undone]).trucks
     match solver.solve(charted.land, trucks, limit: limit) {
-      :found(_) if undone > 0 => return :undo(undone)
+      :found(_) if undone > 0 => return if is_certain { :undo(undone) } else { :turn_back(undone) }
       :found(rest) => return rest.first().map(way => Advice.head(way, rest.size)) else :unsure
-      :gave_up => break
+      :gave_up => is_certain = false
       :hopeless => continue
     }
   }
@@ -59,6 +76,8 @@ pub fn Advice.words(self) -> Text {
     :head(way, 1) => "Head {way.name}, and you're home."
     :head(way, orders_left) => "Head {way.name}. You can finish in {orders_left} orders from here."
     :undo(count) => "You can't finish from here. Undo {count.with_noun("order", "orders")}."
+    :turn_back(count) =>
+      "I can't see that far. Undo {count.with_noun("order", "orders")}, and I know a way."
     :unsure => "I can't see that far."
   }
 }

@@ -21,6 +21,7 @@ pub fn solve(land: Desert, start: Convoy, limit: Int = most_positions) -> Search
   claim if result is :found(orders) { wins(land, start, orders) }
   claim if result is :found(orders) { takes_at_least(land, start, orders.size) }
   claim if result is :hopeless { not can_be_won(land, start) }
+  claim if start.has_won(land) { result is :found([]) }
 
   search(land, start, limit, trucks => trucks)
 }
@@ -48,6 +49,7 @@ fn search<K: Key + Copy + Owned>(
   }
 
   claim if result is :found(orders) { wins(land, start, orders) }
+  claim if start.has_won(land) { result is :found([]) }
 
   // If no two positions are taken for one, it misses no win.
   claim if is_exact and result is :found(orders) { takes_at_least(land, start, orders.size) }
