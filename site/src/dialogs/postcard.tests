@@ -49,3 +49,12 @@ test "the last route leads back to the list" {
   tab.click("More routes")
   expect tab.is_visible("3 of 36 stars")
 }
+
+test "the card doesn't land on top of the list of routes" {
+  tab = open_tab("/")
+  drive(tab, "ES")
+  tab.click("West")
+  tab.click("Routes")
+  wait(3s)
+  expect tab.texts(css("dialog h2")) == ["Routes"]
+}
