@@ -58,3 +58,21 @@ test "the card doesn't land on top of the list of routes" {
   wait(3s)
   expect tab.texts(css("dialog h2")) == ["Routes"]
 }
+
+test "whichever dialog is opened before the card comes, the card waits for it to close" {
+  (button, heading) = each(("Routes", "Routes"), ("Rules", "How to play"))
+  tab = open_tab("/")
+  drive(tab, "ES")
+  tab.click("West")
+  if each(false, true) {
+    for key in ["z", "y"] { tab.press(key) }
+  }
+
+  wait(each(0ms, 500ms))
+  tab.click(button)
+  always(() => tab.texts(css("dialog h2")) == [heading], () => wait(3s))
+  tab.press("escape")
+  expect tab.texts(css("dialog h2")) == ["The mail got through"]
+  tab.press("enter")
+  expect tab.is_visible("2. Flagged Down") and tab.count(css("dialog")) == 0
+}
