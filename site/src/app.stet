@@ -38,7 +38,7 @@ view Page() {
     if navigation.is_surveying {
       <p class="surveying" role="status"><span class="spinner"></span>"Surveying the desert…"</p>
     } else {
-      <Play on.browse={@shows_atlas = true}/>
+      <Play is_covered={@shows_atlas or @shows_help} on.browse={@shows_atlas = true}/>
     }
     <ToastList/>
     if @shows_help { <Help on.close={@shows_help = false}/> }
@@ -53,14 +53,16 @@ view SoundSwitch() {
   </button>
 }
 
-view Play(on.browse) {
+view Play(is_covered: Bool, on.browse) {
   <main>
     <Briefing/>
     <Goals/>
     <div class="field"><Board/></div>
     <div class="dashboard"><Radio/><FuelPanel/></div>
   </main>
-  if game.has_won and not game.is_rolling { <Postcard on.browse={on.browse()}/> }
+  if game.has_won and not game.is_rolling {
+    <Postcard must_wait={is_covered} on.browse={on.browse()}/>
+  }
 }
 
 view Briefing() {

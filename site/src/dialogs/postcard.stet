@@ -7,7 +7,7 @@ import ../navigation
 import ../route { stars_for }
 import ./stars { Stars }
 
-pub view Postcard(on.browse) {
+pub view Postcard(must_wait: Bool, on.browse) {
   var is_open = false
 
   // The pause lets the player see the last truck park.
@@ -21,7 +21,7 @@ pub view Postcard(on.browse) {
     on.browse()
   }
 
-  if @is_open {
+  if @is_open and not must_wait {
     <Dialog class="postcard light" aria-label="Route complete" on.close={@is_open = false}>
       <Message/>
       <footer>
