@@ -35,6 +35,7 @@ pub fn advise(charted: Route, orders: [Direction], limit: Int = solver.most_posi
 
   var is_certain = true
   for undone in 0..=orders.size {
+    // Until a search gives up, every position that has been passed over is lost.
     invariant if is_certain {
       every fewer in 0..undone { not can_finish(charted, orders[..orders.size - fewer]) }
     }
