@@ -9,12 +9,16 @@ It's written in Stet, and drawn in HTML and SVG. Stet's pages are experimental, 
     stet prove          # proves the claims
     stet release        # writes the site to site/dist
 
+## Questions for the owner
+- **Should a restart or an undo still be reversible after a reload?** Only the current orders are saved, so a slip on R is final once the page is reloaded, its address changes or another tab drives that route. A winning drive isn't kept either, only its count. The alternative is to save those too.
+- **Should scores survive a crash or a damaged logbook?** They're one value in the browser's local storage. A killed browser can lose its last minute, two tabs that save within milliseconds can lose one save, and one entry that can't be read sets the whole logbook aside, as "logbook.unread". A best that's edited by hand is believed. The alternative is a record for each route, which means moving players' saves.
+
 ## Playing
 - **Give an order** with the radio's arrows or the arrow keys, or by dragging on the map.
 - **Look first** by pointing at an arrow, holding a drag, or pressing Shift and an arrow key.
 - **Z** undoes, **Y** redoes and **R** restarts. **H** asks for a hint, which is the next order of a shortest win, or how many orders to undo if there's no win left.
 - Par is the fewest orders that win, and earns three stars. Up to two over earns two, and any other win earns one. Hints and undoing are free.
-- The browser keeps your scores and your unfinished drives. Sound is off until you turn it on.
+- The browser keeps your scores and your unfinished drives. Tabs on the same route share one drive, and a tab that slept through another's orders catches up in place of its first move. Sound is off until you turn it on.
 
 ## The rules
 1. Fuel in tanks plus fuel burned always equals the fuel issued, in whole cans.
@@ -35,7 +39,7 @@ Players rely on these too:
 
 6. A route's id always means the same map, trucks and par, since scores are saved under it. Its title is free to change.
 7. A date always means the same route, since an address and a score name only the date.
-8. Pars and hints are true. If a search is too long, the scout says "I can't see that far".
+8. Pars and hints are true. If a search is too long, the scout says "I can't see that far", and how many orders to undo to reach a win that it can see.
 
 ## What's proved
 These hold for any map, any fuel and any orders, in calls that return. It isn't proved that the code never panics, or that a search ends.
@@ -44,6 +48,7 @@ These hold for any map, any fuel and any orders, in calls that return. It isn't 
 - No tank goes below nothing, and tanks plus burned equals issued at every square of a drive. After any list of orders, that's still what the route issued.
 - At each step a truck moves exactly when it can pay and no ridge, marker or empty truck stops it. It then pays two cans for sand, or one for any other square. Which square lies in each direction, and which ground a map has there, are only tested.
 - An order is made of just those steps, each from where the last one ended, and only the first can leave a marker. It comes to an end, and fuel is shared once, when no truck can go further. No truck ends up driven into a ridge, and an empty one doesn't move.
+- The reason that's given for a truck's halt is true of where it stands. That there's always a reason, and the radio's words for it, are only tested.
 - The mail is delivered at the step when a truck is on the outpost. A win is exactly that and all five in depots.
 
 **Sharing** (sharing, convoy)
@@ -59,15 +64,17 @@ These hold for any map, any fuel and any orders, in calls that return. It isn't 
 - What the solver finds is a win, by the same rules as a player's trip, and no shorter list of orders wins. If it calls a position hopeless, no list of orders wins. The quick search that screens a day's drafts is only proved to find real wins.
 - If a day has a route, it can be won in exactly its par and in no fewer orders, and the par is at least seven. That a day has one is only tested.
 - If the scout names an order, that begins a shortest win, of the length that it gives. If it says to undo, there's no win from here, there is one after undoing that many, and there's none after fewer.
-- A solver that always gave up, or a scout that was always unsure, would meet those claims. That they do answer is only tested, as are the scout's words.
+- If it can't see that far, there's a win after undoing as many as it says. That may be more than is needed.
+- On a day's route, the scout has one of those three answers for every position short of a win. That goes for any other route that the solver can win from its start, which for the twelve is only tested.
+- A solver that gave up on every position short of a win would meet those claims, and leave every day without a route. That it does answer is only tested, as are the scout's words.
 
 ## What's only tested
 - Whole runs of orders are compared with a separate, plain model, on the twelve routes and on generated maps of up to 12 squares by 12. Some are one square wide, so that queues form in all four directions.
 - Each of the twelve pars is checked against the proved solver. The solver is also compared with trying every list of orders on small maps.
 - Tests pin the id, map, trucks and par of the twelve routes and of every day of 2027. They also pin the map, trucks and par of a leap day and of the first and last dates, and read a logbook in today's format. One day's trucks, depot and par are read back from the page.
-- No day is known to have no route. A test reaches that notice by allowing the survey a single draft.
-- In page tests, two `tested claim`s in game.stet check after every event that the page counts just the orders that the trip does, and that the picture comes to rest on the trip's position. Generated sessions of orders, undos, redos, restarts and reloads are compared with a plain model of the history.
-- Page tests read back the trucks, the tanks, the ledger, the preview, the radio's words and the scores. They also cover the keys, drags with a mouse or a finger, interrupted drives, reloads, damaged saves, two tabs and today's date in two time zones.
+- No day is known to have no route. In a single run over the years 2027 to 2126, none needed more than 200 of its 2,000 drafts. A test reaches that notice by allowing the survey a single draft.
+- In page tests, two `tested claim`s in game.stet check after every event that the page counts just the orders that the trip does, and that the picture comes to rest on the trip's position. Generated sessions of orders, undos, redos, restarts and reloads are compared with a plain model of the history, in one tab and across three.
+- Page tests read back the trucks, the tanks, the ledger, the preview, the radio's words and the scores. They also cover the keys, drags with a mouse or a finger, interrupted drives and drags, reloads, damaged saves, full storage, a tab that has slept, one dialog at a time and today's date in two time zones.
 
 Nothing checks how the tones sound, and it hasn't been tried on a real phone.
 
