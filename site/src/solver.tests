@@ -13,8 +13,11 @@ test "a search that's cut short doesn't call the position hopeless" {
 
 fn can_win_within(land: Desert, trucks: Convoy, orders: Int) -> Bool {
   if trucks.has_won(land) { return true }
-  orders > 0
-    and Direction.all.any(way => can_win_within(land, Leg(land, trucks, way).end, orders - 1))
+  if orders == 0 { return false }
+
+  // An order that changes nothing can't shorten a win.
+  ends = Direction.all.map(way => Leg(land, trucks, way).end)
+  ends.any(end => end != trucks and can_win_within(land, end, orders - 1))
 }
 
 type FewCans = Int where 0 <= it < 12
