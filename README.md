@@ -11,7 +11,7 @@ It's written in Stet, and drawn in HTML and SVG. Stet's pages are experimental, 
 
 ## Questions for the owner
 - **Should a restart or an undo still be reversible after a reload?** Only the current orders are saved, so a slip on R is final once the page is reloaded, its address changes or another tab drives that route. A winning drive isn't kept either, only its count. The alternative is to save those too.
-- **Should scores survive a crash or a damaged logbook?** They're one value in the browser's local storage. A killed browser can lose its last minute, two tabs that save within milliseconds can lose one save, and one entry that can't be read sets the whole logbook aside, as "logbook.unread". A best that's edited by hand is believed. The alternative is a record for each route, which means moving players' saves.
+- **Should scores survive a crash or a damaged logbook?** They're one value in the browser's local storage. A killed browser can lose its last minute, two tabs that save within milliseconds can lose one save, and one entry that can't be read sets the whole logbook aside, as "logbook.unread". If a save fails and another tab then saves, the first tab shows a notice, and saves nothing until it's reloaded. A best that's edited by hand is believed. The alternative is a record for each route, which means moving players' saves.
 
 ## Playing
 - **Give an order** with the radio's arrows or the arrow keys, or by dragging on the map.

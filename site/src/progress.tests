@@ -105,3 +105,15 @@ test "a drive that can't be saved goes on, and the player is told" {
   expect orders_shown(tab) == "↑→↓"
   expect tab.is_visible("Your changes couldn't be saved on this device.")
 }
+
+test "orders that couldn't be saved stay in play when a tab on another route saves" {
+  tab = open_tab("/?route=12")
+  drive(tab, "N")
+  tab.set_storage_full(true)
+  drive(tab, "ES")
+  tab.set_storage_full(false)
+  drive(open_tab("/?route=1"), "E")
+  drive(tab, "N")
+  expect orders_shown(tab) == "↑→↓↑"
+  expect tab.is_visible("Your changes couldn't be saved on this device.")
+}
