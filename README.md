@@ -1,6 +1,6 @@
 # One Radio, Five Trucks
 
-A puzzle in a web page. Five trucks share one radio channel, so every order moves all of them. Get one to the outpost with the mail, and bring all five to a depot, in as few orders as you can. There are twelve routes, and a new one for each day.
+A puzzle in a web page. Five trucks share one radio channel, so every order moves all of them. Get one to the outpost with the mail, and bring all five to a depot, in as few orders as you can. There are twelve routes, a new one for each day, and any that players make and send to each other.
 
 It's written in Stet, and drawn in HTML and SVG. Stet's pages are experimental, and this one has only been tried in Chromium.
 
@@ -9,16 +9,23 @@ It's written in Stet, and drawn in HTML and SVG. Stet's pages are experimental, 
     stet prove          # proves the claims
     stet release        # writes the site to site/dist
 
-## Questions for the owner
-- **Should a restart or an undo still be reversible after a reload?** Only the current orders are saved, so a slip on R is final once the page is reloaded, its address changes or another tab drives that route. A winning drive isn't kept either, only its count. The alternative is to save those too.
-- **Should scores survive a crash or a damaged logbook?** They're one value in the browser's local storage. A killed browser can lose its last minute, two tabs that save within milliseconds can lose one save, and one entry that can't be read sets the whole logbook aside, as "logbook.unread". If a save fails and another tab then saves, the first tab shows a notice, and saves nothing until it's reloaded. A best that's edited by hand is believed. The alternative is a record for each route, which means moving players' saves.
-
 ## Playing
 - **Give an order** with the radio's arrows or the arrow keys, or by dragging on the map.
 - **Look first** by pointing at an arrow, holding a drag, or pressing Shift and an arrow key.
 - **Z** undoes, **Y** redoes and **R** restarts. **H** asks for a hint, which is the next order of a shortest win, or how many orders to undo if there's no win left.
 - Par is the fewest orders that win, and earns three stars. Up to two over earns two, and any other win earns one. Hints and undoing are free.
 - The browser keeps your scores and your unfinished drives. Tabs on the same route share one drive, and a tab that slept through another's orders catches up in place of its first move. Sound is off until you turn it on.
+
+## Making a route
+- **Routes** has "Make a route", which opens the workshop on your draft. Beside it are two ways to replace the draft: with blank gravel, or with a copy of the open route as it starts.
+- **Choose a ground or a truck,** and click or drag on the map. From the keyboard, Tab to the map, move with the arrow keys, and press Space or Enter. Nothing in the workshop gives an order.
+- **Z** undoes and **Y** redoes. A stroke is one change, and so are a resize, a spell of typing in the title and replacing the draft.
+- Resizing keeps the north-west corner. Ground that no longer fits is dropped. A truck that doesn't is off the map, until it's placed again or the map grows back to its square.
+- **The verdict** follows every change. It's all that makes the draft illegal, or "Par N", "No orders can win this route" or "Too big for the scout to check". Only a draft with a par can be driven or sent.
+- **A legal route** has 3 to 10 squares on each side, exactly one outpost and at least one depot. Each truck is on the map, off ridges and the outpost, with 0 to 24 cans. Trucks may start on one square, and share nothing before the first order.
+- **The link** is `?map=ROWS&trucks=TRUCKS&title=TITLE`, as in `?map=gggo-gsrg-dggg&trucks=A1.4-B1.4-C1.4-A2.4-D3.4`. Rows run from north to south, with g for gravel, s sand, r ridge, m marker, d depot and o outpost. Each truck has its square and its cans, in number order. The title is plain text, cut to 40 characters (Unicode code points), and is "A homemade route" if it's blank or left out.
+- The page that opens a link works out the par itself. A link that's malformed, illegal, unwinnable or too big gets a notice saying which, saves nothing, and leads to the first unwon route.
+- **Your routes,** in Routes, lists each made route that was opened for play, once, last opened first, under its latest title. Removing one keeps its score and its drive. Made routes don't count toward the 36 stars.
 
 ## The rules
 1. Fuel in tanks plus fuel burned always equals the fuel issued, in whole cans.
@@ -40,6 +47,15 @@ Players rely on these too:
 6. A route's id always means the same map, trucks and par, since scores are saved under it. Its title is free to change.
 7. A date always means the same route, since an address and a score name only the date.
 8. Pars and hints are true. If a search is too long, the scout says "I can't see that far", and how many orders to undo to reach a win that it can see.
+9. A made route that can be played or sent can be won in exactly its par, and no fewer. No winnable route is called unwinnable, and no verdict is shown for an earlier draft.
+10. A link opens exactly the map, trucks and fuel that were sent, for anyone.
+11. No route ever shows or changes another's score or drive. A made route's belong to its map, trucks and fuel, whatever its title, and are apart from those of the twelve and of the days, even for an exact copy.
+
+## Limits
+- **The scout gives up after 150,000 positions,** where a position is the trucks' squares, their fuel and whether the mail is delivered. A made route that isn't settled by then is too big to check. The limit is a count and not a time, so it's the same on every device.
+- **A restart or an undo can't be reversed after a reload.** Only the current orders are saved, so a slip on R is final once the page is reloaded, its address changes or another tab drives that route. A winning drive isn't kept either, only its count.
+- **Scores may not survive a crash or a damaged logbook.** They're one value in the browser's local storage. A killed browser can lose its last minute, two tabs that save within milliseconds can lose one save, and one entry that can't be read sets the whole logbook aside, as "logbook.unread". If a save fails and another tab then saves, the first tab shows a notice, and saves nothing until it's reloaded. A best that's edited by hand is believed.
+- **There's one draft,** which tabs share and a reload keeps. Its changes can't be undone after a reload, or once another tab has changed it. The draft and the list are each saved apart from the scores, so damage to them costs none.
 
 ## What's proved
 These hold for any map, any fuel and any orders, in calls that return. It isn't proved that the code never panics, or that a search ends.
