@@ -30,7 +30,7 @@ pub view Board() {
     <Chart land={@land} role="img" aria-label="Map">
       <Margins land={@land}/>
       <Tracks film={game.film[..game.playhead]}/>
-      if game.preview is some(leg) { <Arrows leg={leg}/> }
+      if game.preview is some(leg) { <Arrows frame={game.frame} leg={leg}/> }
       <Trucks frame={game.frame}/>
       if game.frame.trucks.has_delivered { <Postmarks land={@land}/> }
       if game.preview is some(leg) { <Stops leg={leg}/> }

@@ -1,28 +1,34 @@
 // Draws what an order would do: where each truck would stop, and the fuel that it would have.
 import ../convoy { all_trucks }
-import ../frames { angle_of }
+import ../frames { Frame, angle_of }
 import ../leg { Leg }
 import ./geometry { center }
 import ./terrain { At }
-import ./trucks { FuelTag }
+import ./trucks { FuelTag, offset_of }
+
+// An arrow begins under its truck, and is in its lane this far from the middle of the square.
+const merge_distance = 70
 
 // Trucks that drive along one row or column each get a lane, so that their arrows can be told
-// apart.
-fn lane_of(leg: Leg, truck: Int) -> Int {
+// apart. The lanes are in the order that the trucks stand in, from left to right.
+fn lane_of(frame: Frame, leg: Leg, truck: Int) -> Int {
   roads = leg.start.places.map(place => if leg.way.dx == 0 { place.x } else { place.y })
   traffic = all_trucks.filter(other => roads[other] == roads[truck] and leg.moves(other))
-  traffic.count(other => other < truck) * 16 - (traffic.size - 1) * 8
+  ranks = all_trucks.map(other => (offset_of(frame, other, leg.way).1, other))
+  traffic.count(other => ranks[other] < ranks[truck]) * 16 - (traffic.size - 1) * 8
 }
 
-pub view Arrows(leg: Leg) {
+pub view Arrows(frame: Frame, leg: Leg) {
   for truck in all_trucks if leg.moves(truck) {
     (from, to) = (center(leg.start.places[truck]), center(leg.end.places[truck]))
     length = (to.x - from.x).abs() + (to.y - from.y).abs()
-    lane = lane_of(leg, truck)
+    (ahead, aside) = offset_of(frame, truck, leg.way)
+    lane = lane_of(frame, leg, truck)
+    tail = "M{merge_distance},{lane + 3}L{ahead},{aside + 3}v-6L{merge_distance},{lane - 3}"
     <path
       class="arrow truck-{truck + 1}"
       transform="translate({from.pair()}) rotate({angle_of(leg.way)})"
-      d="M0,{lane - 3}H{length}v-6l17,9l-17,9v-6H0z"
+      d="{tail}H{length}v-6l17,9l-17,9v-6z"
     />
   }
 }

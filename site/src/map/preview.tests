@@ -1,5 +1,6 @@
-import test_tabs { css, open_tab }
-import ../driving { orders_shown, tanks }
+import test_tabs { BrowserTab, css, open_tab, wait }
+import ../driving { drive, orders_shown, tanks }
+import ../desert
 
 with test_tabs
 
@@ -26,4 +27,51 @@ test "Shift and an arrow key look ahead, until Escape" {
   expect tab.count(css(".arrow")) == 5 and orders_shown(tab) == ""
   tab.press("escape")
   expect tab.count(css(".arrow")) == 0
+}
+
+// How far the middle of one element is to the east of another's, and to the south of it.
+fn gap(tab: BrowserTab, from: Str, to: Str) -> (F64, F64) {
+  (a, b) = (tab.bounding_box(css(from)), tab.bounding_box(css(to)))
+  (b.x + b.width / 2.0 - a.x - a.width / 2.0, b.y + b.height / 2.0 - a.y - a.height / 2.0)
+}
+
+test "two trucks that face north each have their own arrow when they look south" {
+  tab = open_tab("/?route=10")
+  tab.set_reduced_motion(true)
+  drive(tab, "WN")
+  tab.hover("South")
+  expect gap(tab, ".truck-1 .numeral", ".truck-4 .numeral").0 > 0.0
+  expect gap(tab, ".arrow.truck-1", ".arrow.truck-4").0 > 0.0
+}
+
+test "whichever way a crowd faces and looks, each arrow begins under its own truck" {
+  set_time_limit(120s)
+
+  // These leave crowds of two or three, which between them face every way.
+  (number, given) = each((1, "E"), (1, "ES"), (1, "WN"), (2, "NEW"))
+  tab = open_tab("/?route={number}")
+  tab.set_reduced_motion(true)
+  drive(tab, given)
+  for way in desert.Direction.all {
+    tab.hover(way.label)
+    for truck in 1..=5 {
+      if tab.count(css(".arrow.truck-{truck}")) == 0 { continue }
+      body = tab.bounding_box(css(".truck-{truck} .shade"))
+      arrow = tab.bounding_box(css(".arrow.truck-{truck}"))
+      (x, y) = (body.x + body.width / 2.0, body.y + body.height / 2.0)
+      (tail, middle) = match way {
+        :north => (arrow.y + arrow.height, y)
+        :east => (arrow.x, x)
+        :south => (arrow.y, y)
+        :west => (arrow.x + arrow.width, x)
+      }
+
+      expect (tail - middle).abs() < 3.0
+      expect if way.dx == 0 {
+        arrow.x < x < arrow.x + arrow.width
+      } else {
+        arrow.y < y < arrow.y + arrow.height
+      }
+    }
+  }
 }

@@ -1,7 +1,7 @@
 // Draws the trucks, their fuel and the tracks that they leave.
 import ../convoy { Convoy }
-import ../desert { Square }
-import ../frames { Frame }
+import ../desert { Direction, Square }
+import ../frames { Frame, angle_of }
 import ../sharing { truck_count }
 import ./geometry { center }
 
@@ -21,6 +21,23 @@ table berth(crowd: Int, rank: Int) -> (Int, Int) {
   5 | 3 => (-23, -14)
   5 | 4 => (-23, 14)
   _ | _ => (0, 0)
+}
+
+fn berth_of(trucks: Convoy, truck: Int) -> (Int, Int) {
+  crowd = trucks.trucks_at(trucks.places[truck])
+  berth(crowd.size, crowd.count(other => other < truck))
+}
+
+// How far a truck is drawn ahead of its square's middle, and to the right of it, for someone who
+// looks this way. A crowd turns as one, so that depends on the way that it faces.
+pub fn offset_of(frame: Frame, truck: Int, way: Direction) -> (Int, Int) {
+  (x, y) = berth_of(frame.trucks, truck)
+  match (frame.angles[truck] - angle_of(way)).floor_mod(360) {
+    0 => (x, y)
+    90 => (-y, x)
+    180 => (-x, -y)
+    else => (y, -x)
+  }
 }
 
 table scale_in(crowd: Int) -> F64 {
@@ -46,7 +63,7 @@ pub view Trucks(frame: Frame) {
 view Truck(frame: Frame, truck: Int) {
   place = frame.trucks.places[truck]
   crowd = frame.trucks.trucks_at(place)
-  (x, y) = berth(crowd.size, crowd.count(other => other < truck))
+  (x, y) = berth_of(frame.trucks, truck)
 
   <g
     class="gliding truck truck-{truck + 1}"
