@@ -87,3 +87,18 @@ test "sound is off until it's asked for, and then it stays on through a reload a
   drive(tab, "EESW")
   expect tab.is_visible("The mail got through")
 }
+
+test "on a phone, the map's letters and numbers are large enough to read, and none is cut off" {
+  tab = open_tab(each("/?route=1", "/?route=12"))
+  tab.resize(360, 740)
+  board = tab.bounding_box(css(".board"))
+
+  // A line of text is about a sixth taller than its font's size, so these are 12 and 10 pixels.
+  for label in tab.bounding_boxes(css(".margins text")) {
+    expect label.height >= 14.0 and label.x >= board.x - 1.0 and label.y >= board.y - 2.0
+  }
+
+  for label in tab.bounding_boxes(css(".numeral, .fuel-tag:not(.dry) text")) {
+    expect label.height >= 11.5
+  }
+}

@@ -13,7 +13,7 @@
 .ridge-crest { fill: #b66041 }
 
 text { font: 800 14px var(--font-sans); text-anchor: middle }
-.margins text { fill: #fff0dc; font-size: 16px }
+.margins text { fill: #fff0dc; font-size: max(16px, var(--span) * .017); dominant-baseline: central }
 
 .pole { stroke: #33251f; stroke-width: 3.5; stroke-linecap: round }
 .pennant { fill: var(--flag); stroke: #fff8ea; stroke-width: 1.5; stroke-linejoin: round }
@@ -32,3 +32,18 @@ text { font: 800 14px var(--font-sans); text-anchor: middle }
 .tower { fill: #2c3c6c }
 .envelope { fill: #fff; stroke: #c5352b; stroke-width: 3; stroke-linejoin: round }
 .outpost text { fill: #2c3c6c; font-size: 12px }
+
+@media (max-width: 860px) {
+  .margins text { font-size: calc(var(--span) * .025) }
+}
+
+@media (max-width: 520px) {
+  .margins text {
+    translate: 0 3px;
+    stroke: #62291f;
+    stroke-width: 5;
+    paint-order: stroke;
+    font-size: min(38px, var(--span) * .04);
+    letter-spacing: -.1em;
+  }
+}

@@ -114,13 +114,14 @@ view Outpost() {
   <Flag/>
 }
 
+// A larger map is drawn smaller, so its letters and numbers grow to make up for that.
 pub view Margins(land: Desert) {
-  <g class="margins">
+  <g class="margins" style.--span="{max(full_width(land), full_height(land) * 5 / 4)}px">
     for x in 0..land.width() {
-      <text x={center(Square { x, y: 0 }).x} y="-19">{desert.column_name(x)}</text>
+      <text x={center(Square { x, y: 0 }).x} y="-23">{desert.column_name(x)}</text>
     }
     for y in 0..land.height() {
-      <text x="-23" y={center(Square { x: 0, y }).y + 5}>"{y + 1}"</text>
+      <text x="-21" y={center(Square { x: 0, y }).y}>"{y + 1}"</text>
     }
   </g>
 }
