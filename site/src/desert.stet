@@ -71,10 +71,17 @@ pub fn Desert.width(self) -> Int { @rows.first()?.size else 0 }
 
 pub fn Desert.height(self) -> Int { @rows.size }
 
+pub fn Desert.has(self, square: Square) -> Bool {
+  0 <= square.y < @rows.size and 0 <= square.x < @rows[square.y].size
+}
+
 // Everything beyond the map's edge is ridge.
 pub fn Desert.ground_at(self, square: Square) -> Ground {
-  is_inside = 0 <= square.y < @rows.size and 0 <= square.x < @rows[square.y].size
-  if is_inside { @rows[square.y][square.x] } else { :ridge }
+  if @has(square) { @rows[square.y][square.x] } else { :ridge }
+}
+
+pub fn Desert.count_of(self, wanted: Ground) -> Int {
+  @rows.sum(row => row.count(ground => ground == wanted))
 }
 
 // The squares that have this ground, in reading order.

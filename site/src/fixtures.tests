@@ -3,6 +3,7 @@ import codec
 import sha256
 import ./convoy { Convoy }
 import ./desert { Desert, Square }
+import ./plan { Plan }
 import ./route { Route }
 import ./sharing { Tanks }
 
@@ -20,6 +21,15 @@ pub fn columns_of(trucks: Convoy) -> List<Int> { trucks.places.map(place => plac
 pub fn route_of(drawing: Str, start: Convoy) -> Route {
   Route { id: "test", title: "Test", briefing: "", land: desert_of(drawing), start, par: 2 }
 }
+
+// The trucks are written as in campaign.stet.
+pub fn plan_of(drawing: Str, trucks: Str) -> Plan {
+  start = route.parse_convoy(trucks) else panic("they're bad trucks")
+  Plan { land: desert_of(drawing), places: start.places, tanks: start.tanks }
+}
+
+// A map of four squares by three, which is the one in most tests of made routes.
+pub const small_map = "...O\n.~#.\nD..."
 
 // A route's par, trucks and map, in the form that campaign.stet writes them.
 pub fn picture_of(charted: Route) -> Text {

@@ -1,0 +1,88 @@
+// A made route's map, trucks and fuel, and what makes them legal.
+import ./convoy { Convoy }
+import ./desert { Desert, Square }
+import ./route { Route }
+import ./sharing { Places, Tanks, truck_count }
+
+pub const shortest_side = 3
+pub const longest_side = 10
+pub const fullest_tank = 24
+
+// It may be illegal, as a draft usually is.
+pub data Plan { land: Desert, places: Places, tanks: Tanks }
+
+// The route as it starts.
+pub fn Plan.of(charted: Route) -> Plan {
+  Plan { land: charted.land, places: charted.start.places, tanks: charted.start.tanks }
+}
+
+pub fn Plan.start(self) -> Convoy { Convoy(@places, @tanks) }
+
+pub spec fn is_legal(plan: Plan) -> Bool {
+  rows = plan.land.rows
+  3 <= rows.size <= 10
+    and (every row in rows { 3 <= row.size <= 10 and row.size == rows[0].size })
+    and rows.sum(row => row.count_of(:outpost)) == 1
+    and rows.sum(row => row.count_of(:depot)) >= 1
+    and (every cans in plan.tanks { cans <= 24 })
+    and every place in plan.places {
+      0 <= place.y < rows.size
+        and 0 <= place.x < rows[place.y].size
+        and rows[place.y][place.x] is not (:ridge | :outpost)
+    }
+}
+
+pub type Flaw =
+  | wrong_size
+  | no_outpost
+  | several_outposts
+  | no_depot
+  | off_map(truck: Int)
+  | on_ridge(truck: Int)
+  | on_outpost(truck: Int)
+  | overfilled(truck: Int)
+
+// All that makes the plan illegal.
+pub fn Plan.flaws(self) -> List<Flaw> {
+  claim result.is_empty() == is_legal(self)
+
+  var flaws = List<Flaw>()
+  if not has_legal_size(@land) { flaws.push(:wrong_size) }
+  if @land.count_of(:outpost) == 0 { flaws.push(:no_outpost) }
+  if @land.count_of(:outpost) > 1 { flaws.push(:several_outposts) }
+  if @land.count_of(:depot) == 0 { flaws.push(:no_depot) }
+  for truck in 0..truck_count {
+    if misplacement(@land, truck, @places[truck]) is some(flaw) { flaws.push(flaw) }
+    if @tanks[truck] > fullest_tank { flaws.push(:overfilled(truck)) }
+  }
+
+  flaws
+}
+
+pub fn has_legal_size(land: Desert) -> Bool {
+  shortest_side <= land.height() <= longest_side
+    and shortest_side <= land.width() <= longest_side
+    and land.rows.all(row => row.size == land.width())
+}
+
+fn misplacement(land: Desert, truck: Int, place: Square) -> Flaw? {
+  if not land.has(place) { return :off_map(truck) }
+  match land.ground_at(place) {
+    :ridge => :on_ridge(truck)
+    :outpost => :on_outpost(truck)
+    else => none
+  }
+}
+
+pub fn Flaw.words(self) -> Text {
+  match self {
+    :wrong_size => "Each side needs {shortest_side} to {longest_side} squares."
+    :no_outpost => "There's no outpost."
+    :several_outposts => "There's more than one outpost."
+    :no_depot => "There's no depot."
+    :off_map(truck) => "Truck {truck + 1} is off the map."
+    :on_ridge(truck) => "Truck {truck + 1} is on a ridge."
+    :on_outpost(truck) => "Truck {truck + 1} is on the outpost."
+    :overfilled(truck) => "Truck {truck + 1} has more than {fullest_tank} cans."
+  }
+}
