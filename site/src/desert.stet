@@ -26,17 +26,18 @@ pub fn Square.name(self) -> Text { "{column_name(@x)}{@y + 1}" }
 
 pub fn Square.parse(name: Str) -> Square? {
   x = try column_letters.bytes.find(try name.bytes.first())
-  Square { x, y: (try name[1..].to_int()) - 1 }
+  Square { x, y: (try name[1..].bytes.parse_digits(10)) - 1 }
 }
 
 // The cost is in cans. Depots and the outpost each fly a marker, so trucks stop there too.
-pub table Ground | symbol: Char | cost: Int | has_marker: Bool {
-  gravel         | '.'          | 1         | false
-  sand           | '~'          | 2         | false
-  ridge          | '#'          | 0         | false
-  marker         | '!'          | 1         | true
-  depot          | 'D'          | 1         | true
-  outpost        | 'O'          | 1         | true
+// The symbol is for the maps in this code, and the letter is for links.
+pub table Ground | symbol: Char | letter: Str | cost: Int | has_marker: Bool {
+  gravel         | '.'          | "g"         | 1         | false
+  sand           | '~'          | "s"         | 2         | false
+  ridge          | '#'          | "r"         | 0         | false
+  marker         | '!'          | "m"         | 1         | true
+  depot          | 'D'          | "d"         | 1         | true
+  outpost        | 'O'          | "o"         | 1         | true
 }
 
 claim Ground.sand.cost > Ground.gravel.cost
