@@ -3,6 +3,7 @@ import codec
 import sha256
 import ./convoy { Convoy }
 import ./desert { Desert, Square }
+import ./link { Link }
 import ./plan { Plan }
 import ./route { Route }
 import ./sharing { Tanks }
@@ -30,6 +31,13 @@ pub fn plan_of(drawing: Str, trucks: Str) -> Plan {
 
 // A map of four squares by three, which is the one in most tests of made routes.
 pub const small_map = "...O\n.~#.\nD..."
+
+// It has no win among its nearest 400,000 positions, and more lie beyond them.
+pub const vast = Link {
+  map: "dsmmmggggm-ggmgmggggm-ggsmmgmggm-mgsgggggms-ggmggmgsgm-"
+    + "ggsgggmgmg-gggmsmggmm-mggmgmmsgs-mmgggsgmsg-smgggmmggo",
+  trucks: "C2.24-E5.24-H2.24-B8.24-G7.24",
+}
 
 // A route's par, trucks and map, in the form that campaign.stet writes them.
 pub fn picture_of(charted: Route) -> Text {

@@ -1,9 +1,9 @@
 // A made route as text. A link that's been sent can't be recalled, so this form must never change.
 import unicode
+import ./convoy { all_trucks }
 import ./desert { Desert, Ground, Square }
 import ./plan { Plan }
 import ./sharing { Cans, Tanks, truck_count }
-import ./convoy
 
 pub const longest_title = 40
 pub const untitled = "A homemade route"
@@ -27,7 +27,7 @@ fn map_text(land: Desert) -> Text { land.rows.map(row_text).join("-") }
 fn row_text(row: List<Ground>) -> Text { row.map(ground => ground.letter).join("") }
 
 fn trucks_text(plan: Plan) -> Text {
-  convoy.all_trucks.map(truck => truck_text(plan.places[truck], plan.tanks[truck])).join("-")
+  all_trucks.map(truck => truck_text(plan.places[truck], plan.tanks[truck])).join("-")
 }
 
 fn truck_text(place: Square, cans: Cans) -> Text { "{place.name()}.{cans}" }

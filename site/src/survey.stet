@@ -8,7 +8,7 @@ import ./desert { Desert, Direction, Ground, Square }
 import ./route { Route }
 import ./sharing { Tanks, truck_count }
 import ./solver
-import ./trip { Trip, takes_at_least, wins }
+import ./trip { Trip, is_true_par }
 
 const width = 8
 const height = 6
@@ -25,7 +25,9 @@ const search_limit = 600
 
 // It's none if no draft was good enough.
 pub fn route_for(day: time.Date, drafts: Int = most_drafts) -> Route? {
-  claim if result is some(charted) { has_true_par(charted) and charted.par >= 7 }
+  claim if result is some(charted) {
+    is_true_par(charted.land, charted.start, charted.par) and charted.par >= 7
+  }
 
   // So the scout always has advice on it.
   claim if result is some(charted) { solver.solve(charted.land, charted.start) is :found(_) }
@@ -36,13 +38,6 @@ pub fn route_for(day: time.Date, drafts: Int = most_drafts) -> Route? {
   }
 
   none
-}
-
-// Some orders win in exactly par, and none win in fewer.
-spec fn has_true_par(charted: Route) -> Bool {
-  takes_at_least(charted.land, charted.start, charted.par) and any orders: List<Direction> {
-    orders.size == charted.par and wins(charted.land, charted.start, orders)
-  }
 }
 
 // Gives a draft its fuel and its par. It's none if no win is found, or if winning is too easy.
