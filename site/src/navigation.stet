@@ -6,6 +6,8 @@ import worker
 import widgets/toasts
 import ./campaign { routes }
 import ./game
+import ./homemade
+import ./link { Link }
 import ./progress
 import ./survey
 
@@ -20,7 +22,7 @@ pub FullBudget is SurveyBudget {
   fn drafts(self) -> Int { survey.most_drafts }
 }
 
-// Whether a day's route is being made, which takes a moment.
+// Whether a day's route is being made or a link's is being checked, which takes a moment.
 pub var is_surveying = false
 
 pub fn address_of(index: Int) -> Href { "?route={index + 1}" }
@@ -36,12 +38,34 @@ task follow_address {
   restart on router.url
 
   @is_surveying = false
-  if time.Date.parse(router.query("day") else "") is some(day) {
+  if sent_link() is some(sent) {
+    await open_link(sent)
+  } else if time.Date.parse(router.query("day") else "") is some(day) {
     await open_day(day)
   } else if router.query("route")?.to_int() is some(number) and 1 <= number <= routes.size {
     game.open(routes[number - 1])
   } else {
     go_to_first_unwon()
+  }
+}
+
+// An address that has only half of a link still counts as one, so that it gets its notice.
+fn sent_link() -> Link? {
+  (map, trucks) = (router.query("map"), router.query("trucks"))
+  if map is none and trucks is none { return none }
+  Link { map: map else "", trucks: trucks else "", title: router.query("title") else "" }
+}
+
+fn open_link(sent: Link) {
+  @is_surveying = true
+  opening = await worker.run(() => homemade.open(sent)) else homemade.open(sent)
+  @is_surveying = false
+  match opening {
+    :playable(charted) => game.open(charted)
+    :refused(refusal) => {
+      toasts.show(refusal.words(), kind: :warning, duration: 15s)
+      go_to_first_unwon()
+    }
   }
 }
 
