@@ -1,6 +1,7 @@
 .page {
   /* The map is as wide as it can be while its whole height fits in the window. */
   --map-width: max(520px, (100dvh - 205px) * 1.3);
+  --map-height: calc(var(--map-width) / 1.25);
   max-width: calc(var(--map-width) + 424px);
   margin: auto;
   background: none;
@@ -21,13 +22,13 @@ main {
 .surveying { display: flex; align-items: center; justify-content: center; gap: 10px; height: 60dvh }
 
 .briefing { grid-area: briefing; min-height: 76px }
-.briefing h2 { display: inline-block; margin: 0 12px 2px 0; font-size: 1.5rem }
+.briefing h2 { display: inline-block; margin: 0 12px 2px 0; font-size: 1.5rem; overflow-wrap: anywhere }
 .briefing p { color: var(--faded) }
 .field { grid-area: field }
 .dashboard { grid-area: dashboard; display: grid; align-content: start; gap: 14px }
 
 @media (max-width: 860px) {
-  .page { max-width: 620px; padding-inline: 10px }
+  .page { --map-height: 480px; max-width: 620px; padding-inline: 10px }
   header { padding: 4px 0 }
   header button { padding-inline: 10px }
   h1 { font-size: 1.05rem }

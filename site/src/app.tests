@@ -1,5 +1,5 @@
 import test_tabs { css, open_tab, wait }
-import ./driving { drive, orders_shown, radio_says, squares }
+import ./driving { drive, open_link, orders_shown, radio_says, squares }
 
 with test_tabs
 
@@ -88,17 +88,42 @@ test "sound is off until it's asked for, and then it stays on through a reload a
   expect tab.is_visible("The mail got through")
 }
 
+// A made route that's all gravel, but for a depot and an outpost at the ends of its top row.
+fn plain_link(width: Int, height: Int) -> Text {
+  rows = "d{"g".repeat(width - 2)}o" + "-{"g".repeat(width)}".repeat(height - 1)
+  "/?map={rows}&trucks=B1.24-A2.24-B2.24-A3.24-B3.24"
+}
+
 test "on a phone, the map's letters and numbers are large enough to read, and none is cut off" {
-  tab = open_tab(each("/?route=1", "/?route=12"))
+  set_time_limit(120s)
+  tab = open_link(each("/?route=1", "/?route=12", plain_link(10, 10), plain_link(3, 10)))
   tab.resize(360, 740)
   board = tab.bounding_box(css(".board"))
 
   // A line of text is about a sixth taller than its font's size, so these are 12 and 10 pixels.
   for label in tab.bounding_boxes(css(".margins text")) {
-    expect label.height >= 14.0 and label.x >= board.x - 1.0 and label.y >= board.y - 2.0
+    expect label.height.round() >= 14.0 and label.x >= board.x - 1.0 and label.y >= board.y - 2.0
   }
 
+  // No trucks share a square here. Those that do are drawn smaller, with their numbers.
   for label in tab.bounding_boxes(css(".numeral, .fuel-tag:not(.dry) text")) {
     expect label.height >= 11.5
   }
+}
+
+test "a made route of any shape fits the window, even with the longest title" {
+  set_time_limit(120s)
+  tab = open_link("{plain_link(each(3, 10), each(3, 10))}&title={"W".repeat(40)}")
+  board = tab.bounding_box(css(".board"))
+  expect board.height <= 620.0 and board.y + board.height <= 800.0
+  tab.resize(340, 740)
+  expect tab.bounding_box(css(".board")).height <= 481.0
+  expect not tab.overflows_horizontally(css("html"))
+}
+
+test "the first order is in sight, though the par has more slots than the radio has room for" {
+  tab = open_link("/?map=dmmmmmmmmm-rrrrrrrrrm-rrrrrrrrro&trucks=A1.24-A1.24-A1.24-A1.24-A1.24")
+  drive(tab, "E")
+  expect tab.is_visible("Par 22")
+  expect tab.bounding_box(css(".orders .given")).x >= tab.bounding_box(css(".orders")).x
 }

@@ -15,11 +15,17 @@ pub view Chart(land: Desert, children: view(), ...svg) {
   </svg>
 }
 
+// The frame round a full-sized map. It narrows for a tall one, so that all of it is in sight.
+pub view Mat(land: Desert, children: view(), ...div) {
+  <div class="mat" style.--shape="{F64(full_width(land)) / F64(full_height(land))}" ...>children()</div>
+}
+
 pub view Board() {
   live land = game.route.land
   live drags = swipe.drags()
 
-  <div
+  <Mat
+    land={@land}
     class="board"
     style.--frame-time="{game.frame_time.ms()}ms"
     on.pointerdown={@drags.press(event)}
@@ -35,7 +41,7 @@ pub view Board() {
       if game.frame.trucks.has_delivered { <Postmarks land={@land}/> }
       if game.preview is some(leg) { <Stops leg={leg}/> }
     </Chart>
-  </div>
+  </Mat>
 }
 
 view Postmarks(land: Desert) {

@@ -1,6 +1,6 @@
 import test_tabs { BrowserTab, css, open_tab, wait }
-import ../driving { drive, orders_shown, tanks }
-import ../desert
+import ../desert { Direction }
+import ../driving { drive, open_link, orders_shown, tanks }
 
 with test_tabs
 
@@ -47,12 +47,21 @@ test "two trucks that face north each have their own arrow when they look south"
 test "whichever way a crowd faces and looks, each arrow begins under its own truck" {
   set_time_limit(120s)
 
-  // These leave crowds of two or three, which between them face every way.
-  (number, given) = each((1, "E"), (1, "ES"), (1, "WN"), (2, "NEW"))
-  tab = open_tab("/?route={number}")
+  // These leave crowds of two to five, which between them face every way.
+  plain = "/?map=dgggo-ggggg-ggmgg-ggggg-ggggg&trucks="
+  (address, given) = each(
+    ("/?route=1", "E"),
+    ("/?route=1", "ES"),
+    ("/?route=1", "WN"),
+    ("/?route=2", "NEW"),
+    ("{plain}C3.24-C3.24-C3.24-C3.24-C2.24", ""),
+    ("{plain}C4.24-C4.24-C4.24-C5.24-C5.24", "N"),
+  )
+
+  tab = open_link(address)
   tab.set_reduced_motion(true)
   drive(tab, given)
-  for way in desert.Direction.all {
+  for way in Direction.all {
     tab.hover(way.label)
     for truck in 1..=5 {
       if tab.count(css(".arrow.truck-{truck}")) == 0 { continue }

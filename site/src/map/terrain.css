@@ -43,7 +43,7 @@ text { font: 800 14px var(--font-sans); text-anchor: middle }
     stroke: #62291f;
     stroke-width: 5;
     paint-order: stroke;
-    font-size: min(38px, var(--span) * .04);
+    font-size: min(39px, var(--span) * .04);
     letter-spacing: -.1em;
   }
 }

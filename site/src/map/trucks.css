@@ -41,5 +41,5 @@ text { font: 800 15px var(--font-sans); text-anchor: middle }
   .fuel-tag > * { scale: 1.45; translate: 0 4px }
   .fuel-tag path { display: none }
   .fuel-tag text { font-size: 18px; translate: 0 6px }
-  .fuel-tag path + text { font-size: 22px; letter-spacing: -.04em; translate: -9px 8px }
+  .fuel-tag path + text { font-size: 24px; letter-spacing: -.04em; translate: -9px 9px }
 }

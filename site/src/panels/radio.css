@@ -44,6 +44,9 @@
 }
 
 .orders li { flex: none; width: 17px; height: 18px; margin: 0; border-radius: 3px; background: #ffc45c26; text-align: center }
+
+/* The slots that are still empty give way first, since a made route can have a long par. */
+.orders li:not(.given) { flex-shrink: 1; min-width: 0 }
 .orders .given { background: var(--amber); color: #1b150b; font-weight: 700 }
 .orders .over { background: var(--alarm) }
 
