@@ -23,6 +23,7 @@ main {
 
 .briefing { grid-area: briefing; min-height: 76px }
 .briefing h2 { display: inline-block; margin: 0 12px 2px 0; font-size: 1.5rem; overflow-wrap: anywhere }
+.briefing :global(.copy) { margin-left: 14px }
 .briefing p { color: var(--faded) }
 .field { grid-area: field }
 .dashboard { grid-area: dashboard; display: grid; align-content: start; gap: 14px }

@@ -9,8 +9,10 @@ import ./dialogs/help { Help }
 import ./dialogs/postcard { Postcard }
 import ./dialogs/stars { Stars }
 import ./game
+import ./homemade
 import ./map/board { Board }
 import ./navigation { FullBudget, SurveyBudget }
+import ./panels/copy_link { BrowserCopier, Copier, CopyLink }
 import ./panels/fuel { FuelPanel }
 import ./panels/goals { Goals }
 import ./panels/radio { Radio }
@@ -18,7 +20,7 @@ import ./progress
 
 const config = site.Config { base: "./" }
 
-with SurveyBudget = FullBudget {}
+with SurveyBudget = FullBudget {}, Copier = BrowserCopier {}
 
 view Page() {
   var shows_atlas = false
@@ -72,6 +74,7 @@ view Briefing() {
       {game.route.title}
     </h2>
     <Stars earned={progress.stars(game.route)}/>
+    if homemade.link_to(game.route) is some(sent) { <CopyLink sent={sent}/> }
     <p>{game.route.briefing}</p>
   </div>
 }

@@ -1,0 +1,40 @@
+import test_tabs { css, open_tab }
+import ../driving { drive, follow, heading, open_link, orders_shown, small_link, tanks }
+
+with test_tabs
+
+test "a link that's copied in the middle of a drive opens the same route for a friend" {
+  tab = open_link("{small_link}&par=9&title=%3Cb%3ESalt+%26+Sand%2B%23%F0%9F%9A%9A")
+  drive(tab, "N")
+  tab.click("Copy link")
+  expect tab.is_visible("Link copied.") and tab.count(css(".by-hand")) == 0
+  (site, some(query)) = (tab.copied() else "").cut('?') else panic("it has no query")
+  expect site.starts_with("http") and site.ends_with("/")
+  expect "/?{query}" == "{small_link}&title=%3Cb%3ESalt%20%26%20Sand%2B%23%F0%9F%9A%9A"
+
+  friend = open_link("/?{query}", browser: "friend")
+  expect heading(friend) == "<b>Salt & Sand+#🚚" and tanks(friend) == "4 4 4 4 4"
+}
+
+test "only a made route offers its link" {
+  tab = open_link(small_link)
+  expect tab.is_visible("Copy link")
+  follow(tab, each("/?route=1", "/?day=2027-01-08"))
+  expect not tab.is_visible("Copy link")
+}
+
+pub data LockedClipboard {}
+
+pub LockedClipboard is Copier {
+  fn write(self, _text: Str) -> Copier.write { :refused }
+}
+
+test "if copying fails, the link is shown, and the arrow keys in it give no order"
+    with Copier = LockedClipboard {} {
+  tab = open_link(small_link)
+  tab.click("Copy link")
+  expect tab.value(css(".by-hand textarea")).ends_with(small_link)
+  expect not tab.is_visible("Link copied.") and tab.is_focused(css(".by-hand textarea"))
+  tab.press("left")
+  expect orders_shown(tab) == ""
+}
