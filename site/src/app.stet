@@ -10,6 +10,7 @@ import ./dialogs/postcard { Postcard }
 import ./dialogs/stars { Stars }
 import ./game
 import ./homemade
+import ./link { Link }
 import ./map/board { Board }
 import ./navigation { FullBudget, SurveyBudget }
 import ./panels/copy_link { BrowserCopier, Copier, CopyLink }
@@ -74,7 +75,7 @@ view Briefing() {
       {game.route.title}
     </h2>
     <Stars earned={progress.stars(game.route)}/>
-    if homemade.link_to(game.route) is some(sent) { <CopyLink sent={sent}/> }
+    if homemade.is_made(game.route) { <CopyLink sent={Link.to(game.route)}/> }
     <p>{game.route.briefing}</p>
   </div>
 }

@@ -44,11 +44,7 @@ pub fn route_of(plan: Plan, title: Str, par: Int) -> Route {
   }
 }
 
-// It's none for a route that no player made.
-pub fn link_to(charted: Route) -> Link? {
-  plan = Plan.of(charted)
-  if charted.id == id_of(plan) { Link.of(plan, charted.title) } else { none }
-}
+pub fn is_made(charted: Route) -> Bool { charted.id == id_of(Plan.of(charted)) }
 
 pub fn Refusal.words(self) -> Text {
   match self {

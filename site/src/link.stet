@@ -1,8 +1,10 @@
 // A made route as text. A link that's been sent can't be recalled, so this form must never change.
+import json { Json }
 import unicode
 import ./convoy { all_trucks }
 import ./desert { Desert, Ground, Square }
 import ./plan { Plan }
+import ./route { Route }
 import ./sharing { Cans, Tanks, truck_count }
 
 pub const longest_title = 40
@@ -10,6 +12,7 @@ pub const untitled = "A homemade route"
 
 // The three parts of a link, as in "gggo-gsrg-dggg", "A1.4-B1.4-C1.4-A2.4-D3.4" and "Salt".
 pub data Link { map: Text, trucks: Text, title: Text = "" }
+pub Link is Json
 
 pub type Malformed =
   | no_map
@@ -21,6 +24,8 @@ pub type Malformed =
 pub fn Link.of(plan: Plan, title: Str) -> Link {
   Link { map: map_text(plan.land), trucks: trucks_text(plan), title }
 }
+
+pub fn Link.to(charted: Route) -> Link { Link.of(Plan.of(charted), charted.title) }
 
 fn map_text(land: Desert) -> Text { land.rows.map(row_text).join("-") }
 

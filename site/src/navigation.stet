@@ -9,6 +9,7 @@ import ./game
 import ./homemade
 import ./link { Link }
 import ./progress
+import ./shelf
 import ./survey
 
 // How many drafts a day's route may take. No day is known to run out, so a test allows fewer.
@@ -61,7 +62,10 @@ fn open_link(sent: Link) {
   opening = await worker.run(() => homemade.open(sent)) else homemade.open(sent)
   @is_surveying = false
   match opening {
-    :playable(charted) => game.open(charted)
+    :playable(charted) => {
+      game.open(charted)
+      shelf.put_first(charted)
+    }
     :refused(refusal) => {
       toasts.show(refusal.words(), kind: :warning, duration: 15s)
       go_to_first_unwon()

@@ -1,7 +1,7 @@
 .atlas { width: min(800px, 100vw - 20px); max-width: none }
 .total { color: var(--amber) }
 
-nav { display: grid; grid-template-columns: repeat(auto-fill, minmax(min(165px, 45%), 1fr)); gap: 10px }
+nav, .yours { display: grid; grid-template-columns: repeat(auto-fill, minmax(min(165px, 45%), 1fr)); gap: 10px }
 
 a { display: grid; gap: 1px; padding: 7px; border-radius: 12px; background: #ffffff0d; color: inherit; font-size: 14px; text-decoration: none }
 a:hover { background: #ffffff20 }
@@ -13,3 +13,11 @@ a[aria-current] { box-shadow: inset 0 0 0 2px var(--amber) }
 .thumbnail { width: 100%; aspect-ratio: 4 / 3; margin-bottom: 4px; border-radius: 7px }
 .score { display: flex; align-items: center; justify-content: space-between }
 small { color: var(--faded) }
+
+h3 { margin: 18px 0 8px; font: 700 1.15rem var(--font-heading) }
+
+.yours { margin: 0; padding: 0; list-style: none; outline: none }
+.yours li { position: relative; display: grid; margin: 0 }
+.yours a { grid-template-rows: auto 1fr auto; overflow-wrap: anywhere }
+.yours .thumbnail { background: #b66041 }
+.remove { position: absolute; top: 3px; left: 3px; background: #261d38e6 }

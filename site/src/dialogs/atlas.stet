@@ -2,10 +2,13 @@
 import icons { Icon }
 import widgets/dialog { Dialog }
 import ../campaign { routes }
+import ../game
+import ../link { Link }
 import ../map/board { Chart }
 import ../navigation
 import ../progress
 import ../route { Route, most_stars }
+import ../shelf
 import ./stars { Stars }
 
 pub view Atlas(on.close) {
@@ -32,21 +35,45 @@ pub view Atlas(on.close) {
           aria-current={if navigation.route_index == index { "page" }}
           on.click={on.close()}
         >
-          <Summary number={index + 1} charted={charted}/>
+          <Summary name="{index + 1}. {charted.title}" charted={charted}/>
         </a>
       }
     </nav>
+    <YourRoutes on.choose={on.close()}/>
   </Dialog>
 }
 
-view Summary(number: Int, charted: Route) {
+view YourRoutes(on.choose) {
+  live made = shelf.routes()
+
+  <h3>"Your routes"</h3>
+  if @made.is_empty() { <small>"Routes that you make or are sent go here, once you open them."</small> }
+  <ul class="yours" aria-label="Your routes" tabindex="-1">
+    for charted in @made {
+      <li>
+        <a
+          href={Link.to(charted).address()}
+          aria-current={if game.route.id == charted.id { "page" }}
+          on.click={on.choose()}
+        >
+          <Summary name={charted.title} charted={charted} is_cropped={false}/>
+        </a>
+        <button class="icon remove" aria-label="Remove {charted.title}" on.click={shelf.remove(charted.id)}>
+          <Icon name={icons.trash_2}/>
+        </button>
+      </li>
+    }
+  </ul>
+}
+
+view Summary(name: Str, charted: Route, is_cropped: Bool = true) {
   <Chart
     class="thumbnail"
     land={charted.land}
     aria-hidden="true"
-    preserveAspectRatio="xMidYMid slice"
+    preserveAspectRatio={if is_cropped { "xMidYMid slice" } else { "xMidYMid meet" }}
   ></Chart>
-  <b>"{number}. {charted.title}"</b>
+  <b>{name}</b>
   <span class="score">
     <small>
       "Par {charted.par}"

@@ -1,0 +1,89 @@
+import test_tabs { BrowserTab, css, open_blank_tab, open_tab, wait }
+import ./driving {
+  drive, follow, fueled_link, heading, open_link, orders_shown, small_link, stars_shown,
+}
+
+with test_tabs
+
+// Opens Routes, reads each made route's title and score, and closes it.
+fn listed(tab: BrowserTab) -> List<Text> {
+  tab.click("Routes")
+  (titles, scores) = (tab.texts(css(".yours b")), tab.texts(css(".yours small")))
+  tab.click("Close")
+  List.filled_by(titles.size, i => "{titles[i]}: {scores[i]}")
+}
+
+const salt = "&title=%3Cb%3ESalt%20%26%20Sand"
+
+test "each made route is listed once, last opened first, under its latest title" {
+  tab = open_tab("/")
+  expect listed(tab) == []
+  follow(tab, small_link)
+  drive(tab, "NWEWS")
+  tab.press("escape")
+  expect listed(tab) == ["A homemade route: Par 5 · best 5"]
+  follow(tab, "{small_link}{salt}")
+  expect listed(tab) == ["<b>Salt & Sand: Par 5 · best 5"]
+  follow(tab, fueled_link)
+  expect listed(tab) == ["A homemade route: Par 4", "<b>Salt & Sand: Par 5 · best 5"]
+
+  tab.click("Routes")
+  expect tab.is_visible("0 of 36 stars") and tab.count(css(".yours .thumbnail .outpost")) == 2
+  expect tab.count(css(".yours li:first-child .earned")) == 0
+  expect tab.count(css(".yours li:last-child .earned")) == 3
+  tab.click(css(".yours li:last-child a"))
+  wait(1s)
+  expect heading(tab) == "<b>Salt & Sand"
+  expect listed(tab) == ["<b>Salt & Sand: Par 5 · best 5", "A homemade route: Par 4"]
+}
+
+test "a route that's removed keeps its score and its drive" {
+  tab = open_link("{small_link}{salt}")
+  drive(tab, "NWEWS")
+  tab.click("Drive it again")
+  drive(tab, "N")
+  follow(tab, fueled_link)
+  tab.click("Routes")
+  tab.click("Remove <b>Salt & Sand")
+  follow(tab, "/?route=1")
+  expect listed(tab) == ["A homemade route: Par 4"]
+  follow(tab, "{small_link}{salt}")
+  expect listed(tab) == ["<b>Salt & Sand: Par 5 · best 5", "A homemade route: Par 4"]
+  expect orders_shown(tab) == "↑"
+}
+
+test "tabs that open links at once each add theirs" {
+  (first, second) = (open_tab(small_link), open_tab(fueled_link))
+  wait(1s)
+  expect listed(first).sorted() == ["A homemade route: Par 4", "A homemade route: Par 5"]
+  expect listed(second) == listed(first)
+}
+
+test "a list that can't be read costs no scores, and starts again" {
+  tab = open_link(small_link)
+  drive(tab, "NWEWS")
+  tab.store(:local, "made-routes", each("not JSON", `{"entries": [7]}`))
+  follow(tab, fueled_link)
+  expect listed(tab) == ["A homemade route: Par 4"]
+  follow(tab, small_link)
+  expect stars_shown(tab) == 3
+}
+
+test "a saved list loses only its damaged entries, and a par in it is never played by" {
+  trucks = `"trucks": "A1.4-B1.4-C1.4-A2.4-D3.4"`
+  entries = [
+    `{"sent": {"map": "gggo-gsr-dggg", ` + trucks + `}, "par": 5}`,
+    `{"sent": {"map": "gggo-gsrg-dggg", "title": "Salt", ` + trucks + `}, "par": 9}`,
+    `{"sent": {"map": "gggo-gsrg-dggg", "title": "Again", ` + trucks + `}, "par": 5}`,
+    `{"sent": {"map": "gggg", ` + trucks + `}, "par": 5}`,
+  ]
+
+  tab = open_blank_tab()
+  tab.store(:local, "made-routes", `{"entries": [` + entries.join(", ") + "]}")
+  follow(tab, "/?route=1")
+  expect listed(tab) == ["Salt: Par 9"]
+  tab.click("Routes")
+  tab.click(css(".yours a"))
+  wait(1s)
+  expect tab.texts(css(".tally span")) == ["Par 5"] and listed(tab) == ["Salt: Par 5"]
+}
