@@ -18,6 +18,7 @@ import ./panels/fuel { FuelPanel }
 import ./panels/goals { Goals }
 import ./panels/radio { Radio }
 import ./progress
+import ./workshop/workshop { Workshop }
 
 const config = site.Config { base: "./" }
 
@@ -27,7 +28,7 @@ view Page() {
   var shows_atlas = false
   var shows_help = false
 
-  <div class="page dark" on.keydown={if not navigation.is_surveying { controls.press(event) }}>
+  <div class="page dark" on.keydown={controls.press(event)}>
     <header>
       <h1>"One Radio, " <em>"Five Trucks"</em></h1>
       <button class="ghost" on.click={@shows_atlas = true}>
@@ -38,10 +39,11 @@ view Page() {
       </button>
       <SoundSwitch/>
     </header>
-    if navigation.is_surveying {
-      <p class="surveying" role="status"><span class="spinner"></span>"Surveying the desert…"</p>
-    } else {
-      <Play is_covered={@shows_atlas or @shows_help} on.browse={@shows_atlas = true}/>
+    match navigation.screen {
+      :play => <Play is_covered={@shows_atlas or @shows_help} on.browse={@shows_atlas = true}/>
+      :survey =>
+        <p class="surveying" role="status"><span class="spinner"></span>"Surveying the desert…"</p>
+      :workshop => <Workshop/>
     }
     <ToastList/>
     if @shows_help { <Help on.close={@shows_help = false}/> }

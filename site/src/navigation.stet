@@ -9,6 +9,7 @@ import ./game
 import ./homemade
 import ./link { Link }
 import ./progress
+import ./route { Route }
 import ./shelf
 import ./survey
 
@@ -23,8 +24,12 @@ pub FullBudget is SurveyBudget {
   fn drafts(self) -> Int { survey.most_drafts }
 }
 
-// Whether a day's route is being made or a link's is being checked, which takes a moment.
-pub var is_surveying = false
+// A survey makes a day's route or checks a link's, which takes a moment.
+pub type Screen = play | survey | workshop
+
+pub var screen = Screen.play
+
+pub const workshop_address: Href = "?workshop"
 
 pub fn address_of(index: Int) -> Href { "?route={index + 1}" }
 
@@ -35,12 +40,16 @@ pub fn today() -> time.Date { locale.local_date(Clock.now()) else time.date(Cloc
 // The open route's place in the campaign.
 pub live route_index = routes.find_where(charted => charted.id == game.route.id)
 
+pub fn is_showing(charted: Route) -> Bool { @screen == :play and game.route.id == charted.id }
+
 task follow_address {
   restart on router.url
 
-  @is_surveying = false
+  @screen = :play
   if sent_link() is some(sent) {
     await open_link(sent)
+  } else if router.query("workshop") is not none {
+    @screen = :workshop
   } else if time.Date.parse(router.query("day") else "") is some(day) {
     await open_day(day)
   } else if router.query("route")?.to_int() is some(number) and 1 <= number <= routes.size {
@@ -58,9 +67,9 @@ fn sent_link() -> Link? {
 }
 
 fn open_link(sent: Link) {
-  @is_surveying = true
+  @screen = :survey
   opening = await worker.run(() => homemade.open(sent)) else homemade.open(sent)
-  @is_surveying = false
+  @screen = :play
   match opening {
     :playable(charted) => {
       game.open(charted)
@@ -74,11 +83,11 @@ fn open_link(sent: Link) {
 }
 
 fn open_day(day: time.Date) {
-  @is_surveying = true
+  @screen = :survey
   drafts = SurveyBudget.drafts()
   surveyed = await worker.run(() => survey.route_for(day, drafts: drafts))
     else survey.route_for(day, drafts: drafts)
-  @is_surveying = false
+  @screen = :play
   if surveyed is some(charted) {
     game.open(charted)
   } else {

@@ -1,7 +1,10 @@
 // The dialog in which a route is chosen.
 import icons { Icon }
+import router
 import widgets/dialog { Dialog }
 import ../campaign { routes }
+import ../draft { Draft, blank }
+import ../drafting
 import ../game
 import ../link { Link }
 import ../map/board { Chart }
@@ -29,10 +32,11 @@ pub view Atlas(on.close) {
         <b>"Today's run"</b>
         <small>"A new desert every day"</small>
       </a>
+      <MakeRoute on.choose={on.close()}/>
       for index, charted in routes {
         <a
           href={navigation.address_of(index)}
-          aria-current={if navigation.route_index == index { "page" }}
+          aria-current={if navigation.is_showing(charted) { "page" }}
           on.click={on.close()}
         >
           <Summary name="{index + 1}. {charted.title}" charted={charted}/>
@@ -41,6 +45,29 @@ pub view Atlas(on.close) {
     </nav>
     <YourRoutes on.choose={on.close()}/>
   </Dialog>
+}
+
+// The link leaves the draft as it is. The buttons replace it, which Undo takes back.
+view MakeRoute(on.choose) {
+  fn start_from(fresh: Draft) {
+    drafting.replace_with(fresh)
+    if navigation.screen != :workshop { router.push(navigation.workshop_address) }
+    on.choose()
+  }
+
+  <div class="make">
+    <a href={navigation.workshop_address} on.click={on.choose()}>
+      <Icon name={icons.pencil_ruler}/>
+      <b>"Make a route"</b>
+      <small>"Go on with your draft"</small>
+    </a>
+    <button on.click={start_from(blank)}>"From blank gravel"</button>
+
+    // Until a survey ends, the game still holds the route that was left.
+    if navigation.screen != :survey {
+      <button on.click={start_from(Draft.copy_of(game.route))}>"From a copy of {game.route.title}"</button>
+    }
+  </div>
 }
 
 view YourRoutes(on.choose) {
@@ -53,7 +80,7 @@ view YourRoutes(on.choose) {
       <li>
         <a
           href={Link.to(charted).address()}
-          aria-current={if game.route.id == charted.id { "page" }}
+          aria-current={if navigation.is_showing(charted) { "page" }}
           on.click={on.choose()}
         >
           <Summary name={charted.title} charted={charted} is_cropped={false}/>

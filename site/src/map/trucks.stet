@@ -1,5 +1,5 @@
 // Draws the trucks, their fuel and the tracks that they leave.
-import ../convoy { Convoy }
+import ../convoy { Convoy, all_trucks }
 import ../desert { Direction, Square }
 import ../frames { Frame, angle_of }
 import ../sharing { truck_count }
@@ -47,11 +47,13 @@ table scale_in(crowd: Int) -> F64 {
   else => 0.62
 }
 
-pub view Trucks(frame: Frame) {
-  for truck in reverse 0..truck_count { <Truck frame={frame} truck={truck}/> }
+pub view Trucks(frame: Frame, shown: List<Int> = all_trucks) {
+  for truck in reverse 0..truck_count if shown.has(truck) { <Truck frame={frame} truck={truck}/> }
 
   // The tags come after all the trucks, so that no truck covers one.
   for truck, place in frame.trucks.places key truck {
+    if not shown.has(truck) { continue }
+
     <g class="gliding" style.translate="{center(place).x}px {center(place).y}px">
       if frame.trucks.trucks_at(place).first() == truck {
         <FuelTag trucks={frame.trucks} place={place}/>
