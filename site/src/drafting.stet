@@ -1,10 +1,13 @@
 // The workshop's one draft, which tabs share, and its history. It's saved apart from the scores.
 import storage
 import extra/undo
-import ./draft { Draft, blank }
+import ./desert { Square }
+import ./draft { Draft, Tool, blank }
 
 live slot = storage.slot("draft", blank.link(), on.outside_change: forget_history())
 pub live current = Draft.read(@slot.value) else blank
+
+pub var tool = Tool.ground(:ridge)
 
 var history = undo.History<Draft>.new()
 
@@ -56,6 +59,24 @@ pub fn set_width(width: Int) { step(it => it.resized(width, it.plan.land.height(
 pub fn set_height(height: Int) { step(it => it.resized(it.plan.land.width(), height)) }
 
 pub fn set_fuel(truck: Int, cans: Int) { step(it => it.fueled(truck, cans)) }
+
+pub fn pick_up(chosen: Tool) { @tool = chosen }
+
+pub fn use_tool(square: Square) { step(it => it.worked(@tool, [square])) }
+
+pub fn begin_stroke(square: Square) {
+  begin(:stroke)
+  continue_stroke([square])
+}
+
+// Any other change ends a stroke, such as an undo while the pointer is still down.
+pub fn continue_stroke(squares: [Square]) {
+  if @unfinished?.gesture == :stroke { save(@current.worked(@tool, squares)) }
+}
+
+pub fn end_stroke() {
+  if @unfinished?.gesture == :stroke { settle() }
+}
 
 pub fn type_title(title: Str) {
   if @unfinished?.gesture != :typing { begin(:typing) }

@@ -6,5 +6,5 @@ b { color: var(--amber) }
 
 .legend { margin-top: 16px; grid-template-columns: repeat(auto-fill, minmax(min(180px, 45%), 1fr)) }
 .legend li { display: flex; align-items: center; gap: 10px; font-size: 13px; line-height: 1.3 }
-.legend svg { flex: none; width: 56px; border-radius: 9px }
+.swatch { flex: none; width: 56px; border-radius: 9px }
 .legend b { display: block; font-size: 15px; text-transform: capitalize }

@@ -3,8 +3,8 @@ import icons { Icon }
 import widgets/dialog { Dialog }
 import widgets/shortcuts
 import ../controls
-import ../desert { Desert, Ground }
-import ../map/terrain { Terrain }
+import ../desert { Ground }
+import ../map/terrain { Swatch }
 import ../route { two_star_margin }
 
 table meaning(ground: Ground) -> Str {
@@ -39,15 +39,9 @@ pub view Help(on.close) {
   </Dialog>
 }
 
-fn among_gravel(ground: Ground) -> Desert {
-  var rows = List.filled(3, List.filled(3, Ground.gravel))
-  rows[1][1] = ground
-  Desert { rows }
-}
-
 view Sample(ground: Ground) {
   <li>
-    <svg viewBox="85 85 130 130" aria-hidden="true"><Terrain land={among_gravel(ground)}/></svg>
+    <Swatch ground={ground} class="swatch"/>
     <span><b>{ground.name}</b> {meaning(ground)}</span>
   </li>
 }

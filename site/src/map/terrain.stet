@@ -1,5 +1,5 @@
 // Draws the desert: its ground, its ridges and what's built on it.
-import ../desert { Desert, Square }
+import ../desert { Desert, Ground, Square }
 import ./geometry { center, full_height, full_width, margin, square_size, wobble }
 import ./outline
 
@@ -17,6 +17,17 @@ pub view Terrain(land: Desert) {
   for i, square in land.squares_of(:outpost) key i {
     <At square={square} class="outpost"><Outpost/></At>
   }
+}
+
+// A picture of one square of a ground.
+pub view Swatch(ground: Ground, ...svg) {
+  <svg viewBox="85 85 130 130" aria-hidden="true" ...><Terrain land={among_gravel(ground)}/></svg>
+}
+
+fn among_gravel(ground: Ground) -> Desert {
+  var rows = List.filled(3, List.filled(3, Ground.gravel))
+  rows[1][1] = ground
+  Desert { rows }
 }
 
 // Draws its children with the middle of a square as their origin.

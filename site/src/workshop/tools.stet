@@ -1,7 +1,27 @@
-// The trucks and their fuel.
+// The grounds and the trucks that can be put on the map, and the trucks' fuel.
+import ../desert { Ground }
+import ../draft { Tool }
 import ../drafting
+import ../map/terrain { Swatch }
 import ../plan { fullest_tank }
 import ../sharing { truck_count }
+
+view ToolButton(tool: Tool, children: view(), ...button) {
+  <button class="tool" aria-pressed={drafting.tool == tool} on.click={drafting.pick_up(tool)} ...>
+    children()
+  </button>
+}
+
+pub view Grounds() {
+  <div class="palette" role="group" aria-label="Grounds">
+    for ground in Ground.all {
+      <ToolButton tool={:ground(ground)} aria-label="Paint {ground.name}">
+        <Swatch ground={ground} class="swatch"/>
+        {ground.name}
+      </ToolButton>
+    }
+  </div>
+}
 
 pub view Garage() {
   live plan = drafting.current.plan
@@ -10,8 +30,10 @@ pub view Garage() {
     for truck in 0..truck_count {
       place = @plan.places[truck]
       <li class="truck-{truck + 1}">
-        <b class="plate">"{truck + 1}"</b>
-        <span class="place">if @plan.land.has(place) { {place.name()} } else { "Off map" }</span>
+        <ToolButton tool={:truck(truck)} aria-label="Place truck {truck + 1}">
+          <b class="plate">"{truck + 1}"</b>
+          <span class="place">if @plan.land.has(place) { {place.name()} } else { "Off map" }</span>
+        </ToolButton>
         <label>
           <span aria-hidden="true">"Cans"</span>
           <select

@@ -4,13 +4,16 @@ import ../drafting
 import ../plan { longest_side, shortest_side }
 import ../link { untitled }
 import ./canvas { Canvas }
-import ./tools { Garage }
+import ./tools { Garage, Grounds }
 
 pub view Workshop() {
   <main>
     <div class="intro">
       <h2>"Workshop"</h2>
-      <p>"Choose a ground or a truck, and then click or drag on the map."</p>
+      <p>
+        "Choose a ground or a truck, and then click or drag on the map."
+        <span class="wide-only">" The arrow keys and Space work there too."</span>
+      </p>
     </div>
     <div class="history">
       <button disabled={not drafting.can_undo} on.click={drafting.undo_change()}>
@@ -21,6 +24,7 @@ pub view Workshop() {
       </button>
     </div>
     <Particulars/>
+    <div class="grounds"><Grounds/></div>
     <div class="field"><Canvas/></div>
     <div class="garage"><Garage/></div>
   </main>
