@@ -29,9 +29,8 @@ pub spec fn takes_at_least(land: Desert, start: Convoy, count: Int) -> Bool {
 
 // Some orders win in exactly par, and none win in fewer.
 pub spec fn is_true_par(land: Desert, start: Convoy, par: Int) -> Bool {
-  takes_at_least(land, start, par) and any orders: List<Direction> {
-    orders.size == par and wins(land, start, orders)
-  }
+  takes_at_least(land, start, par)
+    and any orders: List<Direction> { orders.size == par and wins(land, start, orders) }
 }
 
 // The orders that changed something.

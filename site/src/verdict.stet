@@ -31,3 +31,32 @@ pub fn judge(plan: Plan) -> Verdict {
     :gave_up => :faulty(:too_big)
   }
 }
+
+// A verdict is kept with the plan that it's about, so that it can't be taken for another's.
+pub type Ruling { plan: Plan, verdict: Verdict }
+  claim is_true_of(@plan, @verdict)
+
+pub fn Ruling.new(plan: Plan) -> Ruling {
+  claim known_verdict(plan, result) is not none
+
+  Ruling { plan, verdict: judge(plan) }
+}
+
+// The verdict, if it can be given without a new search.
+pub fn known_verdict(plan: Plan, latest: Ruling?) -> Verdict? {
+  claim if result is some(verdict) { is_true_of(plan, verdict) } else { is_legal(plan) }
+
+  flaws = plan.flaws()
+  if not flaws.is_empty() { return :faulty(:illegal(flaws)) }
+  ruling = try latest
+  if ruling.plan == plan { ruling.verdict } else { none }
+}
+
+pub fn Verdict.lines(self) -> List<Text> {
+  match self {
+    :par(par) => ["Par {par}"]
+    :faulty(:illegal(flaws)) => ["Not a legal route"] + flaws.map(flaw => flaw.words())
+    :faulty(:unwinnable) => ["No orders can win this route"]
+    :faulty(:too_big) => ["Too big for the scout to check"]
+  }
+}

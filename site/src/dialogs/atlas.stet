@@ -65,7 +65,9 @@ view MakeRoute(on.choose) {
 
     // Until a survey ends, the game still holds the route that was left.
     if navigation.screen != :survey {
-      <button on.click={start_from(Draft.copy_of(game.route))}>"From a copy of {game.route.title}"</button>
+      <button on.click={start_from(Draft.copy_of(game.route))}>
+        "From a copy of {game.route.title}"
+      </button>
     }
   </div>
 }
@@ -74,7 +76,9 @@ view YourRoutes(on.choose) {
   live made = shelf.routes()
 
   <h3>"Your routes"</h3>
-  if @made.is_empty() { <small>"Routes that you make or are sent go here, once you open them."</small> }
+  if @made.is_empty() {
+    <small>"Routes that you make or are sent go here, once you open them."</small>
+  }
   <ul class="yours" aria-label="Your routes" tabindex="-1">
     for charted in @made {
       <li>
@@ -85,7 +89,11 @@ view YourRoutes(on.choose) {
         >
           <Summary name={charted.title} charted={charted} is_cropped={false}/>
         </a>
-        <button class="icon remove" aria-label="Remove {charted.title}" on.click={shelf.remove(charted.id)}>
+        <button
+          class="icon remove"
+          aria-label="Remove {charted.title}"
+          on.click={shelf.remove(charted.id)}
+        >
           <Icon name={icons.trash_2}/>
         </button>
       </li>

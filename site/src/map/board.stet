@@ -17,7 +17,9 @@ pub view Chart(land: Desert, children: view(), ...svg) {
 
 // The frame round a full-sized map. It narrows for a tall one, so that all of it is in sight.
 pub view Mat(land: Desert, children: view(), ...div) {
-  <div class="mat" style.--shape="{F64(full_width(land)) / F64(full_height(land))}" ...>children()</div>
+  <div class="mat" style.--shape="{F64(full_width(land)) / F64(full_height(land))}" ...>
+    children()
+  </div>
 }
 
 pub view Board() {

@@ -1,5 +1,6 @@
-import test_tabs { css, open_tab }
+import test_tabs { css, open_tab, wait }
 import ../driving { drive, follow, heading, open_link, orders_shown, small_link, tanks }
+import ../making { start_from }
 
 with test_tabs
 
@@ -23,9 +24,9 @@ test "only a made route offers its link" {
   expect not tab.is_visible("Copy link")
 }
 
-pub data LockedClipboard {}
+data LockedClipboard {}
 
-pub LockedClipboard is Copier {
+LockedClipboard is Copier {
   fn write(self, _text: Str) -> Copier.write { :refused }
 }
 
@@ -37,4 +38,15 @@ test "if copying fails, the link is shown, and the arrow keys in it give no orde
   expect not tab.is_visible("Link copied.") and tab.is_focused(css(".by-hand textarea"))
   tab.press("left")
   expect orders_shown(tab) == ""
+}
+
+test "a link that was shown to copy by hand goes when the draft changes"
+    with Copier = LockedClipboard {} {
+  tab = open_tab("/?route=1")
+  start_from(tab, "a copy of Radio Check")
+  wait(1s)
+  tab.click("Copy link")
+  expect tab.value(css(".by-hand textarea")).ends_with("A1.16&title=Radio%20Check")
+  tab.type("Title", "Salt")
+  expect tab.count(css(".by-hand")) == 0
 }

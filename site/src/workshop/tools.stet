@@ -32,7 +32,9 @@ pub view Garage() {
       <li class="truck-{truck + 1}">
         <ToolButton tool={:truck(truck)} aria-label="Place truck {truck + 1}">
           <b class="plate">"{truck + 1}"</b>
-          <span class="place">if @plan.land.has(place) { {place.name()} } else { "Off map" }</span>
+          <span class="place">
+            if @plan.land.has(place) { {place.name()} } else { "Off map" }
+          </span>
         </ToolButton>
         <label>
           <span aria-hidden="true">"Cans"</span>

@@ -16,7 +16,7 @@ main {
 .history { grid-area: history; display: flex; gap: 8px; place-self: center end }
 .field { grid-area: field }
 
-.particulars, .grounds, .garage { padding: 10px; border-radius: 18px; background: #120f2299; box-shadow: 0 0 0 1px #ffffff1c }
+.particulars, .grounds, .garage { position: relative; padding: 10px; border-radius: 18px; background: #120f2299; box-shadow: 0 0 0 1px #ffffff1c }
 .particulars { grid-area: particulars; display: grid; grid-template-columns: minmax(0, 1fr) 66px 66px; gap: 8px }
 .particulars label { gap: 2px; color: var(--faded); font-size: 13px }
 .particulars :is(input, select) { width: 100%; min-width: 0 }

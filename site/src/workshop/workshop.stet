@@ -1,9 +1,10 @@
 // The screen where a route is made.
 import icons { Icon }
 import ../drafting
-import ../plan { longest_side, shortest_side }
 import ../link { untitled }
+import ../plan { longest_side, shortest_side }
 import ./canvas { Canvas }
+import ./report { Report }
 import ./tools { Garage, Grounds }
 
 pub view Workshop() {
@@ -27,6 +28,7 @@ pub view Workshop() {
     <div class="grounds"><Grounds/></div>
     <div class="field"><Canvas/></div>
     <div class="garage"><Garage/></div>
+    <div class="report"><Report/></div>
   </main>
 }
 
