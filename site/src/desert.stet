@@ -31,13 +31,13 @@ pub fn Square.parse(name: Str) -> Square? {
 
 // The cost is in cans. Depots and the outpost each fly a marker, so trucks stop there too.
 // The symbol is for the maps in this code, and the letter is for links.
-pub table Ground | symbol: Char | letter: Str | cost: Int | has_marker: Bool {
-  gravel         | '.'          | "g"         | 1         | false
-  sand           | '~'          | "s"         | 2         | false
-  ridge          | '#'          | "r"         | 0         | false
-  marker         | '!'          | "m"         | 1         | true
-  depot          | 'D'          | "d"         | 1         | true
-  outpost        | 'O'          | "o"         | 1         | true
+pub table Ground | symbol: Char | letter: Ascii | cost: Int | has_marker: Bool {
+  gravel         | '.'          | 'g'           | 1         | false
+  sand           | '~'          | 's'           | 2         | false
+  ridge          | '#'          | 'r'           | 0         | false
+  marker         | '!'          | 'm'           | 1         | true
+  depot          | 'D'          | 'd'           | 1         | true
+  outpost        | 'O'          | 'o'           | 1         | true
 }
 
 claim Ground.sand.cost > Ground.gravel.cost

@@ -3,9 +3,11 @@ import json { Json }
 import unicode
 import ./convoy { all_trucks }
 import ./desert { Desert, Ground, Square }
-import ./plan { Plan }
+import ./plan { Plan, has_legal_size, is_legal }
 import ./route { Route }
 import ./sharing { Cans, Tanks, truck_count }
+
+part link_proof
 
 pub const longest_title = 40
 pub const untitled = "A homemade route"
@@ -27,18 +29,48 @@ pub fn Link.of(plan: Plan, title: Str) -> Link {
 
 pub fn Link.to(charted: Route) -> Link { Link.of(Plan.of(charted), charted.title) }
 
-fn map_text(land: Desert) -> Text { land.rows.map(row_text).join("-") }
+fn map_text(land: Desert) -> Text {
+  claim if land.rows.size > 0 { result.bytes.parts('-') == land.rows.map(letters) }
 
-fn row_text(row: List<Ground>) -> Text { row.map(ground => ground.letter).join("") }
-
-fn trucks_text(plan: Plan) -> Text {
-  all_trucks.map(truck => truck_text(plan.places[truck], plan.tanks[truck])).join("-")
+  rows = land.rows.map(row_text)
+  proof if rows.size > 0 { splits_back(rows.map(row => row.bytes)) }
+  rows.join("-")
 }
 
-fn truck_text(place: Square, cans: Cans) -> Text { "{place.name()}.{cans}" }
+fn row_text(row: List<Ground>) -> Text {
+  claim result.bytes == letters(row)
+
+  var text = ""
+  for ground in row { text.push(ground.letter) }
+  text
+}
+
+fn trucks_text(plan: Plan) -> Text {
+  claim if every place in plan.places { place.y >= 0 } { names_trucks(result.bytes, plan) }
+
+  entries = all_trucks.map(truck => truck_text(plan.places[truck], plan.tanks[truck]))
+  proof if every place in plan.places { place.y >= 0 } {
+    splits_back(entries.map(entry => entry.bytes))
+  }
+
+  entries.join("-")
+}
+
+fn truck_text(place: Square, cans: Cans) -> Text {
+  claim if place.y >= 0 {
+    names_truck(result.bytes, place, cans) and not result.has('-')
+  }
+
+  "{place.name()}.{cans}"
+}
 
 // What it reads may still be illegal.
 pub fn Link.plan(self) -> Plan fails Malformed {
+  claim if succeeds { names(self, result) }
+  claim every plan: Plan {
+    if is_legal(plan) and names(self, plan) { succeeds and result == plan }
+  }
+
   land = read_map(@map)
   entries = @trucks.split('-').list()
   if entries.size != truck_count { fail Malformed.wrong_truck_count }
@@ -54,6 +86,13 @@ pub fn Link.plan(self) -> Plan fails Malformed {
 }
 
 fn read_map(text: Str) -> Desert fails Malformed {
+  claim if succeeds { text.bytes.parts('-') == result.rows.map(letters) }
+  claim every land: Desert {
+    if has_legal_size(land) and text.bytes.parts('-') == land.rows.map(letters) {
+      succeeds and result == land
+    }
+  }
+
   if text.is_empty() { fail Malformed.no_map }
   land = Desert { rows: text.split('-').list().map(row => read_row(row)) }
   if land.rows.any(row => row.size != land.width()) { fail Malformed.uneven_rows }
@@ -61,14 +100,23 @@ fn read_map(text: Str) -> Desert fails Malformed {
 }
 
 fn read_row(text: Str) -> List<Ground> fails Malformed {
+  claim if succeeds { letters(result) == text.bytes }
+  claim every row: List<Ground> {
+    if letters(row) == text.bytes { succeeds and result == row }
+  }
+
   text.bytes.map(letter => ground_for(letter) else fail Malformed.strange_letter)
 }
 
-fn ground_for(letter: u8) -> Ground? {
-  Ground.all.first_where(ground => ground.letter[0] == letter)
-}
+fn ground_for(letter: u8) -> Ground? { Ground.all.first_where(ground => ground.letter == letter) }
 
 fn read_truck(text: Str) -> (Square, Cans)? {
+  claim every place: Square {
+    every cans: Cans {
+      (result == some((place, cans))) == names_truck(text.bytes, place, cans)
+    }
+  }
+
   (name, some(cans)) = text.cut('.') else return none
   (try Square.parse(name), try cans.bytes.parse_digits(10))
 }

@@ -1,6 +1,6 @@
 // A made route's map, trucks and fuel, and what makes them legal.
 import ./convoy { Convoy }
-import ./desert { Desert, Square }
+import ./desert { Desert, Ground, Square }
 import ./route { Route }
 import ./sharing { Places, Tanks, truck_count }
 
@@ -19,17 +19,22 @@ pub fn Plan.of(charted: Route) -> Plan {
 pub fn Plan.start(self) -> Convoy { Convoy(@places, @tanks) }
 
 pub spec fn is_legal(plan: Plan) -> Bool {
-  rows = plan.land.rows
+  is_legal_map(plan.land.rows) and every truck in 0..truck_count { is_legal_truck(plan, truck) }
+}
+
+spec fn is_legal_map(rows: List<List<Ground>>) -> Bool {
   3 <= rows.size <= 10
     and (every row in rows { 3 <= row.size <= 10 and row.size == rows[0].size })
-    and rows.sum(row => row.count_of(:outpost)) == 1
-    and rows.sum(row => row.count_of(:depot)) >= 1
-    and (every cans in plan.tanks { cans <= 24 })
-    and every place in plan.places {
-      0 <= place.y < rows.size
-        and 0 <= place.x < rows[place.y].size
-        and rows[place.y][place.x] is not (:ridge | :outpost)
-    }
+    and rows.sum(row => row.count(ground => ground == :outpost)) == 1
+    and rows.sum(row => row.count(ground => ground == :depot)) >= 1
+}
+
+spec fn is_legal_truck(plan: Plan, truck: Int) -> Bool {
+  (rows, place) = (plan.land.rows, plan.places[truck])
+  0 <= place.y < rows.size
+    and 0 <= place.x < rows[place.y].size
+    and rows[place.y][place.x] is not (:ridge | :outpost)
+    and plan.tanks[truck] <= 24
 }
 
 pub type Flaw =
@@ -51,7 +56,11 @@ pub fn Plan.flaws(self) -> List<Flaw> {
   if @land.count_of(:outpost) == 0 { flaws.push(:no_outpost) }
   if @land.count_of(:outpost) > 1 { flaws.push(:several_outposts) }
   if @land.count_of(:depot) == 0 { flaws.push(:no_depot) }
+  prove flaws.is_empty() == is_legal_map(@land.rows)
   for truck in 0..truck_count {
+    invariant flaws.is_empty()
+      == (is_legal_map(@land.rows) and every done in 0..truck { is_legal_truck(self, done) })
+
     if misplacement(@land, truck, @places[truck]) is some(flaw) { flaws.push(flaw) }
     if @tanks[truck] > fullest_tank { flaws.push(:overfilled(truck)) }
   }
