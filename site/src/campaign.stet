@@ -201,3 +201,6 @@ pub const routes: List<Route> = [
       """,
   ),
 ]
+
+// So none of the twelve shares its score with a made route.
+claim every charted in routes { not charted.id.starts_with("made:") }

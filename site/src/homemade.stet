@@ -1,6 +1,6 @@
 // The route that a link opens.
 import ./link { Link, Malformed }
-import ./plan { Plan }
+import ./plan { Plan, is_legal }
 import ./route { Route }
 import ./verdict { Fault, is_true_of, judge }
 
@@ -28,6 +28,16 @@ pub fn open(sent: Link) -> Opening {
 fn id_of(plan: Plan) -> Text {
   written = Link.of(plan, "")
   "made:{written.map}:{written.trucks}"
+}
+
+pub proof fn ids_are_apart(one: Plan, other: Plan) {
+  require is_legal(one) and is_legal(other)
+  claim if id_of(one) returns id and id_of(other) returns other_id {
+    id.starts_with("made:") and (id == other_id) == (one == other)
+  }
+
+  link.reads_back(one, "")
+  link.reads_back(other, "")
 }
 
 pub fn route_of(plan: Plan, title: Str, par: Int) -> Route {

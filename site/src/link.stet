@@ -24,6 +24,8 @@ pub type Malformed =
   | unreadable(truck: Int)
 
 pub fn Link.of(plan: Plan, title: Str) -> Link {
+  claim not result.map.has(':')
+
   Link { map: map_text(plan.land), trucks: trucks_text(plan), title }
 }
 
@@ -31,8 +33,10 @@ pub fn Link.to(charted: Route) -> Link { Link.of(Plan.of(charted), charted.title
 
 fn map_text(land: Desert) -> Text {
   claim if land.rows.size > 0 { result.bytes.parts('-') == land.rows.map(letters) }
+  claim not result.has(':')
 
   rows = land.rows.map(row_text)
+  proof joins_without(rows.map(row => row.bytes), ':')
   proof if rows.size > 0 { splits_back(rows.map(row => row.bytes)) }
   rows.join("-")
 }

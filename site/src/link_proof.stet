@@ -49,3 +49,10 @@ proof fn splits_back(pieces: [[u8]]) {
     parts_join(pieces[..pieces.size - 1].join("-"), '-', pieces[pieces.size - 1])
   }
 }
+
+proof fn joins_without(pieces: [[u8]], byte: u8) {
+  require byte != '-' and every piece in pieces { not piece.has(byte) }
+  claim not pieces.join("-").has(byte)
+
+  if pieces.size > 1 { joins_without(pieces[..pieces.size - 1], byte) }
+}

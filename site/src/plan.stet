@@ -47,9 +47,26 @@ pub type Flaw =
   | on_outpost(truck: Int)
   | overfilled(truck: Int)
 
+spec fn is_flaw_of(plan: Plan, flaw: Flaw) -> Bool {
+  land = plan.land
+  match flaw {
+    :wrong_size => not has_legal_size(land)
+    :no_outpost => land.count_of(:outpost) == 0
+    :several_outposts => land.count_of(:outpost) > 1
+    :no_depot => land.count_of(:depot) == 0
+    :off_map(truck) => plan.places.get(truck) is some(place) and not land.has(place)
+    :on_ridge(truck) =>
+      plan.places.get(truck) is some(place) and land.has(place) and land.ground_at(place) == :ridge
+    :on_outpost(truck) =>
+      plan.places.get(truck) is some(place) and land.ground_at(place) == :outpost
+    :overfilled(truck) => plan.tanks.get(truck) is some(cans) and cans > 24
+  }
+}
+
 // All that makes the plan illegal.
 pub fn Plan.flaws(self) -> List<Flaw> {
   claim result.is_empty() == is_legal(self)
+  claim every flaw in result { is_flaw_of(self, flaw) }
 
   var flaws = List<Flaw>()
   if not has_legal_size(@land) { flaws.push(:wrong_size) }

@@ -29,6 +29,9 @@ pub fn route_for(day: time.Date, drafts: Int = most_drafts) -> Route? {
     is_true_par(charted.land, charted.start, charted.par) and charted.par >= 7
   }
 
+  // So it shares no score with a made route.
+  claim if result is some(charted) { charted.id.starts_with("day-") }
+
   // So the scout always has advice on it.
   claim if result is some(charted) { solver.solve(charted.land, charted.start) is :found(_) }
 
