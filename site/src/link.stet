@@ -37,7 +37,6 @@ fn map_text(land: Desert) -> Text {
 
   rows = land.rows.map(row_text)
   proof joins_without(rows.map(row => row.bytes), ':')
-  proof if rows.size > 0 { splits_back(rows.map(row => row.bytes)) }
   rows.join("-")
 }
 
@@ -52,12 +51,7 @@ fn row_text(row: List<Ground>) -> Text {
 fn trucks_text(plan: Plan) -> Text {
   claim if every place in plan.places { place.y >= 0 } { names_trucks(result.bytes, plan) }
 
-  entries = all_trucks.map(truck => truck_text(plan.places[truck], plan.tanks[truck]))
-  proof if every place in plan.places { place.y >= 0 } {
-    splits_back(entries.map(entry => entry.bytes))
-  }
-
-  entries.join("-")
+  all_trucks.map(truck => truck_text(plan.places[truck], plan.tanks[truck])).join("-")
 }
 
 fn truck_text(place: Square, cans: Cans) -> Text {

@@ -40,16 +40,6 @@ pub proof fn reads_back(plan: Plan, title: Str) {
   claim if Link.of(plan, title) returns sent { sent.plan() returns found and found == plan }
 }
 
-proof fn splits_back(pieces: [[u8]]) {
-  require pieces.size > 0 and every piece in pieces { not piece.has('-') }
-  claim pieces.join("-").parts('-') == pieces
-
-  if pieces.size > 1 {
-    splits_back(pieces[..pieces.size - 1])
-    parts_join(pieces[..pieces.size - 1].join("-"), '-', pieces[pieces.size - 1])
-  }
-}
-
 proof fn joins_without(pieces: [[u8]], byte: u8) {
   require byte != '-' and every piece in pieces { not piece.has(byte) }
   claim not pieces.join("-").has(byte)
