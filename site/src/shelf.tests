@@ -87,3 +87,10 @@ test "a saved list loses only its damaged entries, and a par in it is never play
   wait(1s)
   expect tab.texts(css(".tally span")) == ["Par 5"] and listed(tab) == ["Salt: Par 5"]
 }
+
+test "Routes fits a narrow phone, even with the longest title" {
+  tab = open_link("{small_link}&title={"W".repeat(40)}")
+  tab.resize(320, 640)
+  tab.click("Routes")
+  expect tab.count(css(".yours li")) == 1 and not tab.overflows_horizontally(css("dialog, .make"))
+}

@@ -11,7 +11,7 @@ a[aria-current] { box-shadow: inset 0 0 0 2px var(--amber) }
 .daily:hover { background: #8a3f2e }
 
 .make { grid-column: 1 / -1; display: flex; flex-wrap: wrap; align-items: center; gap: 6px; padding: 5px; border-radius: 12px; background: linear-gradient(90deg, #414932, #2c2c3c) }
-.make a { flex: 1 0 auto; display: flex; align-items: center; gap: 10px; padding: 7px 9px; font-size: 16px }
+.make a { flex: 1 1 auto; display: flex; align-items: center; gap: 10px; padding: 7px 9px; font-size: 16px }
 .make a:not(:hover) { background: none }
 .make button { height: auto; max-width: 100%; white-space: normal; overflow-wrap: anywhere; font-size: 13px }
 
@@ -24,5 +24,8 @@ h3 { margin: 18px 0 8px; font: 700 1.15rem var(--font-heading) }
 .yours { margin: 0; padding: 0; list-style: none; outline: none }
 .yours li { position: relative; display: grid; margin: 0 }
 .yours a { grid-template-rows: auto 1fr auto; overflow-wrap: anywhere }
-.yours .thumbnail { background: #b66041 }
+
+/* The list has no limit, so the browser is spared the pictures that are out of sight. */
+.yours .thumbnail { background: #b66041; content-visibility: auto }
+
 .remove { position: absolute; top: 3px; left: 3px; background: #261d38e6 }

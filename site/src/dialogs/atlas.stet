@@ -59,7 +59,7 @@ view MakeRoute(on.choose) {
     <a href={navigation.workshop_address} on.click={on.choose()}>
       <Icon name={icons.pencil_ruler}/>
       <b>"Make a route"</b>
-      <small>"Go on with your draft"</small>
+      <small>"Work on your draft"</small>
     </a>
     <button on.click={start_from(blank)}>"From blank gravel"</button>
 
