@@ -1,6 +1,7 @@
-import test_tabs { css, open_blank_tab, open_tab }
+import random
+import test_tabs { BrowserTab, css, open_blank_tab, open_tab, wait }
 import ./driving { drive, follow, heading, orders_shown, small_link, stars_shown }
-import ./making { enter_workshop, fields, set_cans, start_from }
+import ./making { enter_workshop, fields, put, set_cans, start_from }
 
 with test_tabs
 
@@ -112,4 +113,76 @@ test "a damaged draft gives way to blank gravel, and costs no scores" {
   set_cans(tab, 1, 1)
   tab.visit("/?route=1")
   expect stars_shown(tab) == 3
+}
+
+type Deed = paint | fuel | title | afresh | undo | redo | reload
+
+// All that the deeds below can change.
+data Sketch { is_sandy: Bool = false, cans: Int = 16, title: Text = "" }
+
+// The plain model keeps every version of the draft that a tab knows, and which of them is current.
+data Versions { all: List<Sketch> = [Sketch {}], at: Int = 0 }
+
+fn Versions.current(self) -> Sketch { @all[@at] }
+
+fn Versions.change_to(edit self, next: Sketch) {
+  if next == @current() { return }
+  @all.truncate(@at + 1)
+  @all.push(next)
+  @at += 1
+}
+
+fn Versions.carry_out(edit self, tab: BrowserTab, deed: Deed, choice: Int) {
+  match deed {
+    :paint => {
+      put(tab, ["Paint sand", "Paint gravel"][choice], "G5")
+      @change_to(Sketch { ..@current(), is_sandy: choice == 0 })
+    }
+    :fuel => {
+      set_cans(tab, 1, choice)
+      @change_to(Sketch { ..@current(), cans: choice })
+    }
+    :title => {
+      tab.type("Title", ["Salt", "Sand"][choice])
+      tab.focus("Rules")
+      @change_to(Sketch { ..@current(), title: ["Salt", "Sand"][choice] })
+    }
+    :afresh => {
+      start_from(tab, "blank gravel")
+      @change_to(Sketch {})
+    }
+    :undo => {
+      tab.press("ctrl+z")
+      @at = max(@at - 1, 0)
+    }
+    :redo => {
+      tab.press("ctrl+y")
+      @at = min(@at + 1, @all.size - 1)
+    }
+    :reload => {
+      tab.reload()
+      self = Versions { all: [@current()] }
+    }
+  }
+}
+
+test "whatever is done in whichever tab, both show one draft, and each undoes only its own changes" {
+  set_time_limit(180s)
+  var rng = random.new(each(0..3))
+  tabs = [open_tab("/?workshop"), open_tab("/?workshop")]
+  var models = List.filled(2, Versions {})
+  for _ in 0..30 {
+    active = if rng.below(5) == 0 { 1 } else { 0 }
+    models[active].carry_out(tabs[active], Deed.all[rng.below(Deed.all.size)], rng.below(2))
+    expected = models[active].current()
+    wait(10ms)
+    for i, tab in tabs {
+      if models[i].current() != expected { models[i] = Versions { all: [expected] } }
+      expect tab.count(css(".canvas .ripples")) == Int(expected.is_sandy)
+      expect tab.value("Truck 1's cans") == "{expected.cans}"
+        and tab.value("Title") == expected.title
+      expect tab.is_disabled("Undo") == (models[i].at == 0)
+      expect tab.is_disabled("Redo") == (models[i].at == models[i].all.size - 1)
+    }
+  }
 }
