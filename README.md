@@ -17,9 +17,9 @@ It's written in Stet, and drawn in HTML and SVG. Stet's pages are experimental, 
 - The browser keeps your scores and your unfinished drives. Tabs on the same route share one drive, and a tab that slept through another's orders catches up in place of its first move. Sound is off until you turn it on.
 
 ## Making a route
-- **Routes** has "Make a route", which opens the workshop on your draft. Beside it are two ways to replace the draft: with blank gravel, or with a copy of the open route as it starts.
+- **Routes** has "Make a route", which opens the workshop, at `?workshop`, on your draft. Beside it are two ways to replace the draft: with blank gravel, or with a copy of the open route as it starts, title and all. In the workshop, that's the route that was last open, or route 1 after a reload, and the button names it.
 - **Choose a ground or a truck,** and click or drag on the map. From the keyboard, Tab to the map, move with the arrow keys, and press Space or Enter. Nothing in the workshop gives an order.
-- **Z** undoes and **Y** redoes. A stroke is one change, and so are a resize, a spell of typing in the title and replacing the draft.
+- **Z** undoes and **Y** redoes, with or without Ctrl. A stroke is one change, and so are a resize, a spell of typing in the title and replacing the draft.
 - Resizing keeps the north-west corner. Ground that no longer fits is dropped. A truck that doesn't is off the map, until it's placed again or the map grows back to its square.
 - **The verdict** follows every change. It's all that makes the draft illegal, or "Par N", "No orders can win this route" or "Too big for the scout to check". Only a draft with a par can be driven or sent.
 - **A legal route** has 3 to 10 squares on each side, exactly one outpost and at least one depot. Each truck is on the map, off ridges and the outpost, with 0 to 24 cans. Trucks may start on one square, and share nothing before the first order.
@@ -52,10 +52,12 @@ Players rely on these too:
 11. No route ever shows or changes another's score or drive. A made route's belong to its map, trucks and fuel, whatever its title, and are apart from those of the twelve and of the days, even for an exact copy.
 
 ## Limits
-- **The scout gives up after 150,000 positions,** where a position is the trucks' squares, their fuel and whether the mail is delivered. A made route that isn't settled by then is too big to check. The limit is a count and not a time, so it's the same on every device.
+- **The scout gives up after 150,000 positions,** where a position is the trucks' squares, their fuel and whether the mail is delivered. A made route that isn't settled by then is too big to check. The limit is a count and not a time, so it's the same on every device. Reaching it took about a second in Chromium, on another thread. If the browser can't load that thread's script, the page waits for the search.
 - **A restart or an undo can't be reversed after a reload.** Only the current orders are saved, so a slip on R is final once the page is reloaded, its address changes or another tab drives that route. A winning drive isn't kept either, only its count.
 - **Scores may not survive a crash or a damaged logbook.** They're one value in the browser's local storage. A killed browser can lose its last minute, two tabs that save within milliseconds can lose one save, and one entry that can't be read sets the whole logbook aside, as "logbook.unread". If a save fails and another tab then saves, the first tab shows a notice, and saves nothing until it's reloaded. A best that's edited by hand is believed.
-- **There's one draft,** which tabs share and a reload keeps. Its changes can't be undone after a reload, or once another tab has changed it. The draft and the list are each saved apart from the scores, so damage to them costs none.
+- **There's one draft,** which tabs share and a reload keeps. Its last 1,000 changes can be undone, but not after a reload, or once another tab has changed it.
+- **The draft and the list are each saved apart from the scores,** so damage to them costs none. A damaged draft gives way to blank gravel. An entry whose route is damaged is left out of the list, and a list that can't be read at all starts again. A par that's edited by hand shows in the list until its route is opened.
+- **The list has no limit,** but a long one slows Routes. It took under a second to open with 50 of the largest maps, and over two with 300.
 
 ## What's proved
 These hold for any map, any fuel and any orders, in calls that return. It isn't proved that the code never panics, or that a search ends.
@@ -84,6 +86,14 @@ These hold for any map, any fuel and any orders, in calls that return. It isn't 
 - On a day's route, the scout has one of those three answers for every position short of a win. That goes for any other route that the solver can win from its start, which for the twelve is only tested.
 - A solver that gave up on every position short of a win would meet those claims, and leave every day without a route. That it does answer is only tested, as are the scout's words.
 
+**Made routes** (plan, link, verdict, homemade, draft)
+- A route is called illegal exactly when it breaks a rule under "A legal route", and each flaw that's found is real, for the truck that it names. That every flaw is listed, and the words for them, are only tested.
+- A draft or a link that's given a par is legal, can be won in exactly that many orders and in no fewer, and always has the scout's advice. One that's called unwinnable has no win. One is called too big only if the solver gave up on it.
+- The function that the workshop asks for its verdict gives one that's true of the draft that it's asked about, or none, whichever search ended last. That the page asks about the current draft, and offers to drive or copy only a par, are only tested.
+- A legal route's map and trucks, once written for a link, are read back as exactly that map, those squares and that fuel. Whatever is read from a link is just what its letters and numbers spell, and that's the route that opens. Putting those parts into an address, taking them out again, and the title are only tested.
+- Two legal made routes have the same id exactly when they have the same map, trucks and fuel, and none has the id of one of the twelve or of a day. That scores and drives are saved and shown by that id is only tested.
+- Resizing keeps the ground that still fits, adds only gravel, and leaves the trucks and their fuel as they are. Painting, undo and the list of routes are only tested.
+
 ## What's only tested
 - Whole runs of orders are compared with a separate, plain model, on the twelve routes and on generated maps of up to 12 squares by 12. Some are one square wide, so that queues form in all four directions.
 - Each of the twelve pars is checked against the proved solver. The solver is also compared with trying every list of orders on small maps.
@@ -91,6 +101,8 @@ These hold for any map, any fuel and any orders, in calls that return. It isn't 
 - No day is known to have no route. In a single run over the years 2027 to 2126, none needed more than 200 of its 2,000 drafts. A test reaches that notice by allowing the survey a single draft.
 - In page tests, two `tested claim`s in game.stet check after every event that the page counts just the orders that the trip does, and that the picture comes to rest on the trip's position. Generated sessions of orders, undos, redos, restarts and reloads are compared with a plain model of the history, in one tab and across three.
 - Page tests read back the trucks, the tanks, the ledger, the preview, the radio's words and the scores. They also cover the keys, drags with a mouse or a finger, interrupted drives and drags, reloads, damaged saves, full storage, a tab that has slept, one dialog at a time and today's date in two time zones.
+- Page tests make, send, open, play, list and remove made routes, and try each kind of link that's refused. They paint by mouse, finger and keyboard, interrupt strokes, change the draft during a search, refuse a copy, and damage the draft and the list. Generated workshop sessions in two tabs are compared with a plain model. The forms of a link, a made route's id, a saved draft and a saved list are pinned.
+- In Chromium, tests measure that each preview arrow begins under its own truck, that maps of every extreme shape fit the window, and that on a phone 360 pixels wide the margins' letters and numbers are about 12 pixels or more. Trucks that share a square are drawn smaller, and so are their numbers.
 
 Nothing checks how the tones sound, and it hasn't been tried on a real phone.
 
@@ -102,8 +114,10 @@ It's all in site/src.
 | desert, sharing, convoy, leg, trip, route | The rules, with no vars or views |
 | campaign, survey, solver, advice | The twelve routes, the daily one, and the search behind pars and hints |
 | solver_proof | The invariants and lemmas behind the solver's claims |
+| plan, link, verdict, homemade, draft | Made routes: what's legal, their links, their verdicts, the route that a link opens, and changes to a draft |
+| link_proof | What a link means, for link's claims |
 | frames, chatter | A trip as an animation, and as words on the radio |
-| game, progress, navigation, scout, controls, beeps | The page's state |
-| app, map/, panels/, dialogs/ | The views |
+| game, progress, navigation, scout, controls, beeps, drafting, shelf | The page's state |
+| app, map/, panels/, dialogs/, workshop/ | The views |
 
-Of Stet's parts it uses the look, icons, dialog, shortcuts, toasts, extra/undo and extra/gestures. It leaves out extra/data_table, since the five fuel gauges have nothing to sort or filter and must stay in the order of their numbers; extra/zoomable, since a map always fits and a drag on it is an order; and tooltips, since pointing at an arrow already shows its effect on the map.
+Of Stet's parts it uses the look, icons, dialog, shortcuts, toasts, extra/undo and extra/gestures. It leaves out extra/data_table, since the five fuel gauges have nothing to sort or filter and must stay in the order of their numbers; extra/zoomable, since a map always fits and a drag on it is an order or a stroke; tooltips, since pointing at an arrow already shows its effect on the map; and widgets/list_keys, since it moves along one list, and the workshop's cursor moves over a grid. Your routes are picture cards in a fixed order, like the twelve, so they aren't a table either. The workshop doesn't use extra/gestures, since a stroke has to begin at the press, and needs squares and not motions.
