@@ -22,9 +22,9 @@ main {
 .surveying { display: flex; align-items: center; justify-content: center; gap: 10px; height: 60dvh }
 
 .briefing { grid-area: briefing; min-height: 76px }
-.briefing h2 { display: inline-block; margin: 0 12px 2px 0; font-size: 1.5rem; overflow-wrap: anywhere }
+.briefing h2 { display: inline; margin-right: 12px; font-size: 1.5rem; overflow-wrap: anywhere }
 .briefing :global(.copy) { margin-left: 14px }
-.briefing p { color: var(--faded) }
+.briefing p { margin-top: 2px; color: var(--faded) }
 .field { grid-area: field }
 .dashboard { grid-area: dashboard; display: grid; align-content: start; gap: 14px }
 
