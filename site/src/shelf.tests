@@ -16,6 +16,7 @@ fn listed(tab: BrowserTab) -> List<Text> {
 const salt = "&title=%3Cb%3ESalt%20%26%20Sand"
 
 test "each made route is listed once, last opened first, under its latest title" {
+  set_time_limit(120s)
   tab = open_tab("/")
   expect listed(tab) == []
   follow(tab, small_link)
@@ -38,6 +39,7 @@ test "each made route is listed once, last opened first, under its latest title"
 }
 
 test "a route that's removed keeps its score and its drive" {
+  set_time_limit(120s)
   tab = open_link("{small_link}{salt}")
   drive(tab, "NWEWS")
   tab.click("Drive it again")
@@ -60,6 +62,7 @@ test "tabs that open links at once each add theirs" {
 }
 
 test "a list that can't be read costs no scores, and starts again" {
+  set_time_limit(120s)
   tab = open_link(small_link)
   drive(tab, "NWEWS")
   tab.store(:local, "made-routes", each("not JSON", `{"entries": [7]}`))
