@@ -1,6 +1,6 @@
 # One Radio, Five Trucks
 
-A puzzle in a web page. Five trucks share one radio channel, so every order moves all of them. Get one to the outpost with the mail, and bring all five to a depot, in as few orders as you can. There are twelve routes, a new one for each day, and any that players make and send to each other.
+A puzzle in a web page. Five trucks share one radio channel, so every order moves all of them. Get one to the outpost with the mail, and bring all five to a depot, in as few orders as you can. There are twelve routes, a new one for each day, a long haul for each Saturday and Sunday, and any that players make and send to each other.
 
 It's written in Stet, and drawn in HTML and SVG. Stet's pages are experimental, and this one has only been tried in Chromium.
 
@@ -15,6 +15,12 @@ It's written in Stet, and drawn in HTML and SVG. Stet's pages are experimental, 
 - **Z** undoes, **Y** redoes and **R** restarts. **H** asks for a hint, which is the next order of a shortest win, or how many orders to undo if there's no win left.
 - Par is the fewest orders that win, and earns three stars. Up to two over earns two, and any other win earns one. Hints and undoing are free.
 - The browser keeps your scores and your unfinished drives. Tabs on the same route share one drive, and a tab that slept through another's orders catches up in place of its first move. Sound is off until you turn it on.
+
+## Today's run and the long haul
+- **Today's run,** in Routes, goes by the player's own date. From Monday to Friday it opens that day's run, at `?day=2027-03-05`.
+- **On Saturday and Sunday it opens a long haul,** at `?haul=2027-03-06`, with a par of at least 10. Each date has its own, which is the same for everyone, and its address opens it on any day. It plays like a day's run, can be copied into the workshop, and doesn't count toward the 36 stars.
+- **A weekend's `?day=` address still opens the run that it always has,** with its own score and drive, though Routes no longer leads there. Players may have sent that address or won that run, so rules 6 and 7 keep it.
+- A weekday has no long haul, so its `?haul=` address leads to the first unwon route, like any other that names no route.
 
 ## Making a route
 - **Routes** has "Make a route", which opens the workshop, at `?workshop`, on your draft. Beside it are two ways to replace the draft: with blank gravel, or with a copy of the open route as it starts, title and all. In the workshop, that's the route that was last open, or route 1 after a reload, and the button names it.
@@ -45,11 +51,12 @@ The brief leaves these open, so they were decided here:
 Players rely on these too:
 
 6. A route's id always means the same map, trucks and par, since scores are saved under it. Its title is free to change.
-7. A date always means the same route, since an address and a score name only the date.
+7. A date always means the same day's run, and the same long haul, since an address and a score name only the date and which of the two it is.
 8. Pars and hints are true. If a search is too long, the scout says "I can't see that far", and how many orders to undo to reach a win that it can see.
 9. A made route that can be played or sent can be won in exactly its par, and no fewer. No winnable route is called unwinnable, and no verdict is shown for an earlier draft.
 10. A link opens exactly the map, trucks and fuel that were sent, for anyone.
-11. No route ever shows or changes another's score or drive. A made route's belong to its map, trucks and fuel, whatever its title, and are apart from those of the twelve and of the days, even for an exact copy.
+11. No route ever shows or changes another's score or drive. A made route's belong to its map, trucks and fuel, whatever its title, and are apart from those of the twelve, the days and the long hauls, even for an exact copy. A long haul's are apart from those of its date's run.
+12. A long haul can be won in exactly its par, and no fewer, and that par is at least 10. It's a legal route, and the scout always has advice on it.
 
 ## Limits
 - **The scout gives up after 150,000 positions,** where a position is the trucks' squares, their fuel and whether the mail is delivered. A made route that isn't settled by then is too big to check. The limit is a count and not a time, so it's the same on every device. Reaching it took about a second in Chromium, on another thread. If the browser can't load that thread's script, the page waits for the search.
