@@ -1,76 +1,88 @@
-// Makes a new route for each day. The date is the only seed, so everyone gets the same one.
-// Addresses and scores name only the date, so a day's map must never change. To make maps in
-// another way, begin on a day that's still to come, and keep this way for the days before it.
+// Makes each day's run, and the weekend's long hauls. The date is the only seed, so everyone gets
+// the same ones. Addresses and scores name only the kind and the date, so a map must never change,
+// even for a day that's still to come. To make maps in another way, add a kind.
 import random { Rng }
 import time
 import ./convoy { Convoy }
 import ./desert { Desert, Direction, Ground, Square }
+import ./plan { Plan }
 import ./route { Route }
 import ./sharing { Tanks, truck_count }
 import ./solver
 import ./trip { Trip, is_true_par }
+import ./verdict { judge }
 
 const width = 8
 const height = 6
 
-// The tanks begin uneven, so that some trucks need the others.
-const first_issue: Tanks = [24, 24, 24, 16, 7]
+// A kind's name is in its ids and its row is in its seeds. Ground is counted in patches.
+// A day's tanks begin uneven, so that some trucks need the others. Few such drafts last ten orders,
+// so a long haul's begin full, and it has less sand to burn them and more ridges to turn at.
+pub table Kind | title: Str | least_par: Int | sand: Int | ridges: Int | markers: Int
+    | issue: Tanks {
+  day  | "The run"       | 7  | 3 | 6  | 2 | [24, 24, 24, 16, 7]
+  haul | "The long haul" | 10 | 2 | 10 | 1 | [24, 24, 24, 24, 24]
+}
+
 const spare_cans = 14
 
-const least_par = 7
 pub const most_drafts = 2000
 
 // A draft that takes a longer search than this is dropped, so that the page isn't kept waiting.
 const search_limit = 600
 
 // It's none if no draft was good enough.
-pub fn route_for(day: time.Date, drafts: Int = most_drafts) -> Route? {
+pub fn route_for(day: time.Date, kind: Kind = :day, drafts: Int = most_drafts) -> Route? {
   claim if result is some(charted) {
     is_true_par(charted.land, charted.start, charted.par) and charted.par >= 7
   }
 
-  // So it shares no score with a made route.
-  claim if result is some(charted) { charted.id.starts_with("day-") }
+  // So it shares no score with a made route, or with the other kind.
+  claim if result is some(charted) {
+    charted.id.starts_with(if kind == :haul { "haul-" } else { "day-" })
+  }
 
   // So the scout always has advice on it.
   claim if result is some(charted) { solver.solve(charted.land, charted.start) is :found(_) }
 
-  var rng = random.new(day.year * 10_000 + day.month * 100 + day.day)
+  var rng = random.stream(day.year * 10_000 + day.month * 100 + day.day, Int(kind))
   for _ in 0..drafts {
-    if vetted(draft(edit rng, day), edit rng) is some(charted) { return charted }
+    if vetted(draft(edit rng, day, kind), kind.least_par, edit rng) is some(charted) {
+      return charted
+    }
   }
 
   none
 }
 
 // Gives a draft its fuel and its par. It's none if no win is found, or if winning is too easy.
-fn vetted(drafted: Route, edit rng: Rng) -> Route? {
+fn vetted(drafted: Route, least_par: Int, edit rng: Rng) -> Route? {
   solution = try solver.sketch(drafted.land, drafted.start, search_limit)
   if solution.size < least_par { return none }
 
   // The sketch may have missed a shorter win, and less fuel can open one, so par is found last.
   charted = rationed(drafted, solution, edit rng)
-  :found(shortest) = solver.solve(charted.land, charted.start) else return none
-  if shortest.size < least_par { return none }
-  Route { ..charted, par: shortest.size }
+  :par(par) = judge(Plan.of(charted)) else return none
+  if par < least_par { return none }
+  Route { ..charted, par }
 }
 
-fn draft(edit rng: Rng, day: time.Date) -> Route {
+fn draft(edit rng: Rng, day: time.Date, kind: Kind) -> Route {
   var land = Desert { rows: List.filled(height, List.filled(width, Ground.gravel)) }
-  for _ in 0..3 { scatter(edit land, edit rng, :sand, 6) }
-  for _ in 0..6 { scatter(edit land, edit rng, :ridge, 2) }
-  for _ in 0..2 { scatter(edit land, edit rng, :marker, 1) }
+  for _ in 0..kind.sand { scatter(edit land, edit rng, :sand, 6) }
+  for _ in 0..kind.ridges { scatter(edit land, edit rng, :ridge, 2) }
+  for _ in 0..kind.markers { scatter(edit land, edit rng, :marker, 1) }
 
   depot = Square { x: rng.below(2) * (width - 1), y: rng.below(2) * (height - 1) }
   land.rows[depot.y][depot.x] = :depot
   land.rows[height - 1 - depot.y][width - 1 - depot.x] = :outpost
 
   Route {
-    id: "day-{day}",
-    title: "The run of {day}",
+    id: "{kind.name}-{day}",
+    title: "{kind.title} of {day}",
     briefing: "The dunes shift every night. Everyone gets the same map for the day, "
       + "so send this page's address to a friend and compare.",
-    start: muster(land, edit rng),
+    start: muster(land, kind.issue, edit rng),
     land,
     par: 0,
   }
@@ -86,10 +98,9 @@ fn scatter(edit land: Desert, edit rng: Rng, ground: Ground, steps: Int) {
   }
 }
 
-fn muster(land: Desert, edit rng: Rng) -> Convoy {
+fn muster(land: Desert, take tanks: Tanks, edit rng: Rng) -> Convoy {
   var places = [Square { x: 0, y: 0 }; truck_count]
   for truck, place in rng.sample(land.squares_of(:gravel), truck_count) { places[truck] = place }
-  var tanks = copy first_issue
   rng.shuffle(edit tanks)
   Convoy(places, tanks)
 }
