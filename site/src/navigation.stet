@@ -11,7 +11,7 @@ import ./link { Link }
 import ./progress
 import ./route { Route }
 import ./shelf
-import ./survey
+import ./survey { Kind }
 
 // How many drafts a day's route may take. No day is known to run out, so a test allows fewer.
 pub port SurveyBudget {
@@ -51,7 +51,10 @@ task follow_address {
   } else if router.query("workshop") is not none {
     @screen = :workshop
   } else if time.Date.parse(router.query("day") else "") is some(day) {
-    await open_day(day)
+    await open_day(day, :day)
+  } else if time.Date.parse(router.query("haul") else "") is some(day)
+      and survey.kind_on(day) == :haul {
+    await open_day(day, :haul)
   } else if router.query("route")?.to_int() is some(number) and 1 <= number <= routes.size {
     game.open(routes[number - 1])
   } else {
@@ -82,11 +85,11 @@ fn open_link(sent: Link) {
   }
 }
 
-fn open_day(day: time.Date) {
+fn open_day(day: time.Date, kind: Kind) {
   @screen = :survey
   drafts = SurveyBudget.drafts()
-  surveyed = await worker.run(() => survey.route_for(day, drafts: drafts))
-    else survey.route_for(day, drafts: drafts)
+  surveyed = await worker.run(() => survey.route_for(day, kind: kind, drafts: drafts))
+    else survey.route_for(day, kind: kind, drafts: drafts)
   @screen = :play
   if surveyed is some(charted) {
     game.open(charted)

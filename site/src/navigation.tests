@@ -1,5 +1,5 @@
 import test_tabs { css, open_blank_tab, open_tab, wait }
-import ./driving { drive, orders_shown, tanks }
+import ./driving { drive, follow, heading, orders_shown, radio_says, squares, stars_shown, tanks }
 
 with test_tabs
 
@@ -107,4 +107,55 @@ test "today's run goes by the player's own date" {
   tab.visit("/")
   tab.click("Routes")
   expect tab.attribute(css(".daily"), "href")?.ends_with("?day={date}") == true
+}
+
+test "a long haul and its date's run each keep their own map, score and drive" {
+  set_time_limit(120s)
+  tab = open_tab("/")
+  saved = `{"best": {"day-2027-03-06": 7}, "unfinished": {"day-2027-03-06": ["north", "east"]}}`
+  tab.store(:local, "logbook", saved)
+  follow(tab, "/?haul=2027-03-06")
+  expect heading(tab) == "The long haul of 2027-03-06" and tab.is_visible("Par 14")
+  expect squares(tab) == "F6 H5 H2 G4 G5" and tanks(tab) == "24 24 3 15 24"
+  expect orders_shown(tab) == "" and stars_shown(tab) == 0
+  drive(tab, "W")
+
+  // This is the run that Saturday had before there were long hauls.
+  follow(tab, "/?day=2027-03-06")
+  expect heading(tab) == "The run of 2027-03-06" and tab.is_visible("Par 7")
+  expect orders_shown(tab) == "↑→" and stars_shown(tab) == 3
+  tab.click("Restart")
+  expect squares(tab) == "D5 A2 B1 C3 G1" and tanks(tab) == "16 0 22 14 24"
+  follow(tab, "/?haul=2027-03-06")
+  expect orders_shown(tab) == "←"
+}
+
+test "the scout has advice on a long haul that has gone wrong" {
+  set_time_limit(120s)
+  tab = driving.open_link("/?haul=2027-03-07")
+  drive(tab, "NS")
+  tab.click("Hint")
+  wait(1s)
+  expect radio_says(tab) == "Scout here. You can't finish from here. Undo 1 order."
+}
+
+test "only a Saturday or a Sunday has a long haul" {
+  tab = driving.open_link("/?haul={each("2027-03-05", "2027-03-08", "2027-02-30", "")}")
+  expect heading(tab) == "1. Radio Check" and not tab.is_visible(sandstorm)
+}
+
+test "a weekend with no long haul gets the same notice as a day with no route"
+    with SurveyBudget = OneDraft {} {
+  tab = driving.open_link("/?haul=2027-03-06")
+  expect tab.is_visible(sandstorm) and heading(tab) == "1. Radio Check"
+}
+
+test "the page answers while a long haul is surveyed, and one that's left opens nothing" {
+  set_time_limit(120s)
+  tab = open_tab("/?haul=2027-03-07")
+  tab.click("Routes")
+  expect tab.is_visible("Surveying the desert…")
+  tab.click(css("a[href$='route=3']"))
+  wait(2s)
+  expect heading(tab) == "3. Soft Going"
 }

@@ -24,6 +24,13 @@ pub table Kind | title: Str | least_par: Int | sand: Int | ridges: Int | markers
   haul | "The long haul" | 10 | 2 | 10 | 1 | [24, 24, 24, 24, 24]
 }
 
+// The kind that "Today's run" opens on a date.
+pub fn kind_on(day: time.Date) -> Kind {
+  if day.weekday() >= saturday { :haul } else { :day }
+}
+
+const saturday = 6
+
 const spare_cans = 14
 
 pub const most_drafts = 2000
