@@ -64,6 +64,7 @@ pub fn route_for(day: time.Date, kind: Kind = :day, drafts: Int = most_drafts) -
 
 // Gives a draft its fuel and its par. It's none if no win is found, or if winning is too easy.
 fn vetted(drafted: Route, least_par: Int, edit rng: Rng) -> Route? {
+  if is_walled_off(drafted) { return none }
   solution = try solver.sketch(drafted.land, drafted.start, search_limit)
   if solution.size < least_par { return none }
 
@@ -72,6 +73,24 @@ fn vetted(drafted: Route, least_par: Int, edit rng: Rng) -> Route? {
   :par(par) = judge(Plan.of(charted)) else return none
   if par < least_par { return none }
   Route { ..charted, par }
+}
+
+// Whether ridges keep a truck or the outpost from the depot. No orders can win such a draft, and
+// this is far quicker than a search.
+fn is_walled_off(drafted: Route) -> Bool {
+  land = drafted.land
+  var reached = land.squares_of(:depot), from = 0
+  while from < reached.size {
+    for way in Direction.all {
+      next = reached[from].toward(way)
+      if land.ground_at(next) != :ridge and not reached.has(next) { reached.push(next) }
+    }
+
+    from += 1
+  }
+
+  drafted.start.places.any(place => not reached.has(place))
+    or land.squares_of(:outpost).any(outpost => not reached.has(outpost))
 }
 
 fn draft(edit rng: Rng, day: time.Date, kind: Kind) -> Route {

@@ -1,4 +1,4 @@
-import ./fixtures { fingerprint, picture_of }
+import ./fixtures { convoy_along, fingerprint, picture_of, route_of }
 
 fn day_of_2027(offset: Int) -> time.Date {
   time.Date.parse("2027-01-01")?.plus_days(offset) else panic("it's a real day")
@@ -88,4 +88,11 @@ test "a long haul keeps the id and the map that players were given" {
 test "the first and last weekends that an address can name keep their long hauls" {
   expect fingerprint(picture_of(route_on("0000-01-01", kind: :haul))) == "fd51911ebbc7"
   expect fingerprint(picture_of(route_on("9999-12-26", kind: :haul))) == "dd698ef05e52"
+}
+
+test "a draft is walled off only if a truck or the outpost has no way round to the depot" {
+  trucks = convoy_along([0, 0, 0, 0, 2], [9; 5])
+  expect not is_walled_off(route_of(".#.O\nD~!#", trucks))
+  expect is_walled_off(route_of(".#.#\nDO#.", trucks))
+  expect is_walled_off(route_of("...#\nD.#O", trucks))
 }
