@@ -33,7 +33,13 @@ pub const workshop_address: Href = "?workshop"
 
 pub fn address_of(index: Int) -> Href { "?route={index + 1}" }
 
-pub fn address_of_day(day: time.Date) -> Href { "?day={day}" }
+// Where "Today's run" leads on that date.
+pub fn address_of_day(day: time.Date) -> Href {
+  match survey.kind_on(day) {
+    :day => "?day={day}"
+    :haul => "?haul={day}"
+  }
+}
 
 pub fn today() -> time.Date { locale.local_date(Clock.now()) else time.date(Clock.now()) }
 

@@ -101,12 +101,12 @@ test "a survey that's left before it ends opens nothing, and says nothing" {
 
 test "today's run goes by the player's own date" {
   // The test's clock starts on 1 March, just after 09:00 UTC.
-  (zone, date) = each(("Pacific/Honolulu", "2027-02-28"), ("Asia/Tokyo", "2027-03-01"))
+  (zone, query) = each(("Pacific/Honolulu", "?haul=2027-02-28"), ("Asia/Tokyo", "?day=2027-03-01"))
   tab = open_blank_tab()
   tab.set_time_zone(zone)
   tab.visit("/")
   tab.click("Routes")
-  expect tab.attribute(css(".daily"), "href")?.ends_with("?day={date}") == true
+  expect tab.attribute(css(".daily"), "href")?.ends_with(query) == true
 }
 
 test "a long haul and its date's run each keep their own map, score and drive" {

@@ -56,7 +56,9 @@ test "each Saturday and Sunday of a year has its own long haul, which never chan
   first = time.Date.parse(first_saturday) else panic("it's a real day")
   var pictures = List<Text>(), maps = Set<Desert>()
   for offset, day in first.through(time.Date { year: first.year, month: 12, day: 31 }) {
-    if offset % 7 > 1 { continue }
+    is_weekend = offset % 7 < 2
+    expect (kind_on(day) == :haul) == is_weekend
+    if not is_weekend { continue }
     charted = route_for(day, kind: :haul) else panic("a weekend has no long haul")
     :found(orders) = solver.solve(charted.land, charted.start) else panic("it can't be won")
     expect orders.size == charted.par and charted.par >= 10

@@ -12,7 +12,13 @@ import ../navigation
 import ../progress
 import ../route { Route, most_stars }
 import ../shelf
+import ../survey { Kind }
 import ./stars { Stars }
+
+table tagline(kind: Kind) -> Str {
+  :day  => "A new desert every day"
+  :haul => "A long haul for the weekend"
+}
 
 pub view Atlas(on.close) {
   var today = navigation.today()
@@ -30,7 +36,7 @@ pub view Atlas(on.close) {
       <a class="daily" href={navigation.address_of_day(@today)} on.click={on.close()}>
         <Icon name={icons.sunrise}/>
         <b>"Today's run"</b>
-        <small>"A new desert every day"</small>
+        <small>{tagline(survey.kind_on(@today))}</small>
       </a>
       <MakeRoute on.choose={on.close()}/>
       for index, charted in routes {
