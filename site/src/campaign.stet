@@ -202,5 +202,6 @@ pub const routes: List<Route> = [
   ),
 ]
 
-// So none of the twelve shares its score with a made route.
+// So none of the twelve shares its score with a made route, or with a long haul.
 claim every charted in routes { not charted.id.starts_with("made:") }
+claim every charted in routes { not charted.id.starts_with("haul-") }

@@ -5,7 +5,7 @@ import random { Rng }
 import time
 import ./convoy { Convoy }
 import ./desert { Desert, Direction, Ground, Square }
-import ./plan { Plan }
+import ./plan { Plan, is_legal }
 import ./route { Route }
 import ./sharing { Tanks, truck_count }
 import ./solver
@@ -44,6 +44,13 @@ pub fn route_for(day: time.Date, kind: Kind = :day, drafts: Int = most_drafts) -
     is_true_par(charted.land, charted.start, charted.par) and charted.par >= 7
   }
 
+  claim if kind == :haul and result is some(charted) { charted.par >= 10 }
+
+  // So a copy in the workshop is legal, and gets the same par.
+  claim if result is some(charted) {
+    is_legal(Plan.of(charted)) and judge(Plan.of(charted)) == :par(charted.par)
+  }
+
   // So it shares no score with a made route, or with the other kind.
   claim if result is some(charted) {
     charted.id.starts_with(if kind == :haul { "haul-" } else { "day-" })
@@ -69,10 +76,10 @@ fn vetted(drafted: Route, least_par: Int, edit rng: Rng) -> Route? {
   if solution.size < least_par { return none }
 
   // The sketch may have missed a shorter win, and less fuel can open one, so par is found last.
-  charted = rationed(drafted, solution, edit rng)
-  :par(par) = judge(Plan.of(charted)) else return none
+  lean = Plan.of(rationed(drafted, solution, edit rng))
+  :par(par) = judge(lean) else return none
   if par < least_par { return none }
-  Route { ..charted, par }
+  Route { ..drafted, land: lean.land, start: lean.start(), par }
 }
 
 // Whether ridges keep a truck or the outpost from the depot. No orders can win such a draft, and
