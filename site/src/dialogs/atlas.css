@@ -9,6 +9,7 @@ a[aria-current] { box-shadow: inset 0 0 0 2px var(--amber) }
 
 .daily { grid-column: 1 / -1; display: flex; align-items: center; gap: 10px; padding: 10px 14px; background: linear-gradient(90deg, #8a3f2e, #43264a); font-size: 16px }
 .daily:hover { background: #8a3f2e }
+.daily b { flex: none }
 
 .make { grid-column: 1 / -1; display: flex; flex-wrap: wrap; align-items: center; gap: 6px; padding: 5px; border-radius: 12px; background: linear-gradient(90deg, #414932, #2c2c3c) }
 .make a { flex: 1 1 auto; display: flex; align-items: center; gap: 10px; padding: 7px 9px; font-size: 16px }
