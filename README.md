@@ -60,6 +60,7 @@ Players rely on these too:
 
 ## Limits
 - **The scout gives up after 150,000 positions,** where a position is the trucks' squares, their fuel and whether the mail is delivered. A made route that isn't settled by then is too big to check. The limit is a count and not a time, so it's the same on every device. Reaching it took about a second in Chromium, on another thread. If the browser can't load that thread's script, the page waits for the search.
+- **A long haul is worked out each time it's opened,** on another thread. In Chromium, those of 2028 typically took half a second, and the slowest took three. A slower device takes longer, and gets the same route.
 - **A restart or an undo can't be reversed after a reload.** Only the current orders are saved, so a slip on R is final once the page is reloaded, its address changes or another tab drives that route. A winning drive isn't kept either, only its count.
 - **Scores may not survive a crash or a damaged logbook.** They're one value in the browser's local storage. A killed browser can lose its last minute, two tabs that save within milliseconds can lose one save, and one entry that can't be read sets the whole logbook aside, as "logbook.unread". If a save fails and another tab then saves, the first tab shows a notice, and saves nothing until it's reloaded. A best that's edited by hand is believed.
 - **There's one draft,** which tabs share and a reload keeps. Its last 1,000 changes can be undone, but not after a reload, or once another tab has changed it.
@@ -88,9 +89,11 @@ These hold for any map, any fuel and any orders, in calls that return. It isn't 
 **Pars and hints** (solver, survey, advice)
 - What the solver finds is a win, by the same rules as a player's trip, and no shorter list of orders wins. If it calls a position hopeless, no list of orders wins. The quick search that screens a day's drafts is only proved to find real wins.
 - If a day has a route, it can be won in exactly its par and in no fewer orders, and the par is at least seven. That a day has one is only tested.
+- If a date has a long haul, it can be won in exactly its par and in no fewer orders, and the par is at least ten. It's legal, and the workshop's verdict on the same map, trucks and fuel is the same par. That's because each draft is checked, and dropped if it falls short. That every weekend has one, and that the page opens it on the right dates, are only tested.
+- A long haul never has the id of a day's run, a made route or one of the twelve. That two dates' ids differ is only tested.
 - If the scout names an order, that begins a shortest win, of the length that it gives. If it says to undo, there's no win from here, there is one after undoing that many, and there's none after fewer.
 - If it can't see that far, there's a win after undoing as many as it says. That may be more than is needed.
-- On a day's route, the scout has one of those three answers for every position short of a win. That goes for any other route that the solver can win from its start, which for the twelve is only tested.
+- On a day's route or a long haul, the scout has one of those three answers for every position short of a win. That goes for any other route that the solver can win from its start, which for the twelve is only tested.
 - A solver that gave up on every position short of a win would meet those claims, and leave every day without a route. That it does answer is only tested, as are the scout's words.
 
 **Made routes** (plan, link, verdict, homemade, draft)
@@ -105,6 +108,8 @@ These hold for any map, any fuel and any orders, in calls that return. It isn't 
 - Whole runs of orders are compared with a separate, plain model, on the twelve routes and on generated maps of up to 12 squares by 12. Some are one square wide, so that queues form in all four directions.
 - Each of the twelve pars is checked against the proved solver. The solver is also compared with trying every list of orders on small maps.
 - Tests pin the id, map, trucks and par of the twelve routes and of every day of 2027. They also pin the map, trucks and par of a leap day and of the first and last dates, and read a logbook in today's format. One day's trucks, depot and par are read back from the page.
+- Tests pin every long haul of 2027 and 2028, and those of the first and last weekends. Page tests open one from Routes, win it by hints, reload it, send it to a friend on a Monday and copy it into the workshop. They check that it keeps its score and drive apart from its date's run, and that Routes leads to one on every weekend of 2028.
+- No weekend is known to have no long haul. In a single run over the years 2027 to 2126, none needed more than 1,056 of its 2,000 drafts, no two had the same map, and pars ran from 10 to 16. About two in three are 10.
 - No day is known to have no route. In a single run over the years 2027 to 2126, none needed more than 200 of its 2,000 drafts. A test reaches that notice by allowing the survey a single draft.
 - In page tests, two `tested claim`s in game.stet check after every event that the page counts just the orders that the trip does, and that the picture comes to rest on the trip's position. Generated sessions of orders, undos, redos, restarts and reloads are compared with a plain model of the history, in one tab and across three.
 - Page tests read back the trucks, the tanks, the ledger, the preview, the radio's words and the scores. They also cover the keys, drags with a mouse or a finger, interrupted drives and drags, reloads, damaged saves, full storage, a tab that has slept, one dialog at a time and today's date in two time zones.
@@ -119,7 +124,7 @@ It's all in site/src.
 | Files | What they have |
 |-|-|
 | desert, sharing, convoy, leg, trip, route | The rules, with no vars or views |
-| campaign, survey, solver, advice | The twelve routes, the daily one, and the search behind pars and hints |
+| campaign, survey, solver, advice | The twelve routes, the daily one, the long haul, and the search behind pars and hints |
 | solver_proof | The invariants and lemmas behind the solver's claims |
 | plan, link, verdict, homemade, draft | Made routes: what's legal, their links, their verdicts, the route that a link opens, and changes to a draft |
 | link_proof | What a link means, for link's claims |
