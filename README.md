@@ -68,41 +68,48 @@ Players rely on these too:
 - **The list has no limit,** but a long one slows Routes. It took under a second to open with 50 of the largest maps, and over two with 300.
 
 ## What's proved
-These hold for any map, any fuel and any orders, in calls that return. It isn't proved that the code never panics, or that a search ends.
+These hold for any map, any fuel and any orders. They all have the same two gaps:
+- **The proofs cover the rules, and not the page around them.** It's only tested that the page shows the right position, words, hint and verdict, scores the right count of orders, and saves each score and drive under its own route.
+- It isn't proved that the code never panics, or that a search ends.
 
 **Driving** (desert, convoy, leg)
-- No tank goes below nothing, and tanks plus burned equals issued at every square of a drive. After any list of orders, that's still what the route issued.
+- No tank goes below nothing. At every square of every drive, fuel in tanks plus fuel burned equals what the route issued.
 - At each step a truck moves exactly when it can pay and no ridge, marker or empty truck stops it. It then pays two cans for sand, or one for any other square. Which square lies in each direction, and which ground a map has there, are only tested.
-- An order is made of just those steps, each from where the last one ended, and only the first can leave a marker. It comes to an end, and fuel is shared once, when no truck can go further. No truck ends up driven into a ridge, and an empty one doesn't move.
-- The reason that's given for a truck's halt is true of where it stands. That there's always a reason, and the radio's words for it, are only tested.
-- The mail is delivered at the step when a truck is on the outpost. A win is exactly that and all five in depots.
+- An order is just those steps, one after another, and only the first can leave a marker. It always ends, and fuel is shared once, when no truck can go further. No truck is driven into a ridge, and an empty one doesn't move.
+- The reason that's given for a truck's halt is true. That there's always a reason is only tested.
+- The mail is delivered when a truck reaches the outpost. A route is won exactly when the mail is delivered and all five are in depots.
 
 **Sharing** (sharing, convoy)
 - Of two trucks that stop together, even at the two ends of a queue, the lower number ends with as much as the other, or one can more.
-- Separate groups never share: any set of trucks that met no outsider keeps its total. So a truck that met nobody keeps what it had.
+- Fuel never passes between trucks that didn't stop together. So a truck that met nobody keeps what it had.
 
 **Trips** (trip, frames, route)
-- A trip is made of just its orders, in turn, each from where the last one ended. An order is counted exactly when it comes before the win and changes something. Playing the counted orders again leads to the same position.
-- The animation's frames hold the start, and then each order's steps and its shared tanks, in turn, with none added or left out. Choosing the frame to show and drawing it are only tested, as are the way that a truck faces and the cans that it's shown to gain.
-- Three stars go to just the counts of orders that aren't over par. That the page scores the right count is only tested.
+- Orders are carried out in turn, each from where the last one ended. An order is counted exactly when it comes before the win and changes something. Playing the counted orders again leads to the same position.
+- The animation's frames hold the start, and then each order's steps and its shared tanks, in turn, with none added or left out. The way that a truck faces, and the cans that it's shown to gain, are only tested.
+- A win earns three stars exactly when it isn't over par. Which wins earn two, and which one, is only tested.
 
-**Pars and hints** (solver, survey, advice)
-- What the solver finds is a win, by the same rules as a player's trip, and no shorter list of orders wins. If it calls a position hopeless, no list of orders wins. The quick search that screens a day's drafts is only proved to find real wins.
-- If a day has a route, it can be won in exactly its par and in no fewer orders, and the par is at least seven. That a day has one is only tested.
-- If a date has a long haul, it can be won in exactly its par and in no fewer orders, and the par is at least ten. It's legal, and the workshop's verdict on the same map, trucks and fuel is the same par. That's because each draft is checked, and dropped if it falls short. That every weekend has one, and that the page opens it on the right dates, are only tested.
-- A long haul never has the id of a day's run, a made route or one of the twelve. That two dates' ids differ is only tested.
-- If the scout names an order, that begins a shortest win, of the length that it gives. If it says to undo, there's no win from here, there is one after undoing that many, and there's none after fewer.
-- If it can't see that far, there's a win after undoing as many as it says. That may be more than is needed.
-- On a day's route or a long haul, the scout has one of those three answers for every position short of a win. That goes for any other route that the solver can win from its start, which for the twelve is only tested.
-- A solver that gave up on every position short of a win would meet those claims, and leave every day without a route. That it does answer is only tested, as are the scout's words.
+**Pars** (solver, survey)
+- A win that the solver finds is a real one, and no fewer orders win. If it says that there's no win, there's none. It may also give up, and the proofs would let it do so every time. That it answers within its limit is only tested.
+- A day's run and a long haul can each be won in exactly their par, and no fewer. The twelve routes' pars are only tested.
+- A run's par is at least seven, and a long haul's at least ten. Both are legal routes, and the same map, trucks and fuel get the same par in the workshop. This is checked each time that one is made, and a map that falls short is dropped.
+- It's only tested that every date has its run or long haul, that its map never changes, and that Today's run picks the right one.
+
+**Hints** (advice)
+- If the scout names an order, that begins a shortest win, of the length that it gives.
+- If it says that you can't finish, you can't, and it names the fewest orders to undo for there to be a win.
+- If it can't see that far, there's a win after undoing as many as it says, though fewer might do. That it says this only when a search is too long is only tested.
+- Until you've won, it always has one of those three answers on a day's run, a long haul or a made route. For the twelve routes, that's only tested.
 
 **Made routes** (plan, link, verdict, homemade, draft)
-- A route is called illegal exactly when it breaks a rule under "A legal route", and each flaw that's found is real, for the truck that it names. That every flaw is listed, and the words for them, are only tested.
-- A draft or a link that's given a par is legal, can be won in exactly that many orders and in no fewer, and always has the scout's advice. One that's called unwinnable has no win. One is called too big only if the solver gave up on it.
-- The function that the workshop asks for its verdict gives one that's true of the draft that it's asked about, or none, whichever search ended last. That the page asks about the current draft, and offers to drive or copy only a par, are only tested.
-- A legal route's map and trucks, once written for a link, are read back as exactly that map, those squares and that fuel. Whatever is read from a link is just what its letters and numbers spell, and that's the route that opens. Putting those parts into an address, taking them out again, and the title are only tested.
-- Two legal made routes have the same id exactly when they have the same map, trucks and fuel, and none has the id of one of the twelve or of a day. That scores and drives are saved and shown by that id is only tested.
-- Resizing keeps the ground that still fits, adds only gravel, and leaves the trucks and their fuel as they are. Painting, undo and the list of routes are only tested.
+- A route is called illegal exactly when it breaks a rule under "A legal route", and each flaw that's named is real. That every flaw is listed is only tested.
+- A draft or a link that's given a par is legal, and can be won in exactly that many orders, and no fewer. One that's called unwinnable has no win. One is called too big only if the solver gave up on it.
+- A search of an earlier draft never supplies the verdict on a different one.
+- A legal route's map, trucks and fuel are read back from its link exactly as they were written, and a link opens only the route that it spells. Putting the link into an address, taking it out again, and the title are only tested.
+- Resizing keeps the ground that still fits, adds only gravel, and leaves the trucks and their fuel as they are. Painting, copying a route, undo and the list of routes are only tested.
+
+**The ids that scores are saved under** (homemade, survey, campaign)
+- Two legal made routes have the same id exactly when they have the same map, trucks and fuel.
+- A made route or a long haul never has the id of another kind of route. That the twelve and the dates all have different ids is only tested.
 
 ## What's only tested
 - Whole runs of orders are compared with a separate, plain model, on the twelve routes and on generated maps of up to 12 squares by 12. Some are one square wide, so that queues form in all four directions.
