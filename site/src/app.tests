@@ -1,5 +1,6 @@
-import test_tabs { css, open_tab, wait }
-import ./driving { drive, open_link, orders_shown, radio_says, squares }
+import test_tabs { BrowserTab, css, open_blank_tab, open_tab, wait }
+import ./driving { drive, follow, open_link, orders_shown, radio_says, squares }
+import ./making { start_from }
 
 with test_tabs
 
@@ -126,4 +127,68 @@ test "the first order is in sight, though the par has more slots than the radio 
   drive(tab, "E")
   expect tab.is_visible("Par 22")
   expect tab.bounding_box(css(".orders .given")).x >= tab.bounding_box(css(".orders")).x
+}
+
+data Window { width: Int, height: Int }
+
+const sideways_phones: List<Window> = [
+  Window { width: 667, height: 375 },
+  Window { width: 844, height: 390 },
+  Window { width: 932, height: 430 },
+]
+
+fn open_on_phone(address: Str, window: Window) -> BrowserTab {
+  tab = open_blank_tab()
+  tab.add_touch_screen()
+  tab.resize(window.width, window.height)
+  follow(tab, address)
+  tab
+}
+
+fn is_in_view(tab: BrowserTab, selector: Str, window: Window) -> Bool {
+  tab.bounding_boxes(css(selector)).all(
+    box => box.x >= 0.0
+      and box.y >= 0.0
+      and box.x + box.width <= F64(window.width)
+      and box.y + box.height <= F64(window.height)
+  )
+}
+
+test "on a phone held sideways, a route opens with its whole map and the arrows in view" {
+  set_time_limit(240s)
+  address =
+    each("/?route=1", "/?route=12", "/?haul=2027-03-06", plain_link(3, 10), plain_link(10, 10))
+  tab = open_on_phone(address, sideways_phones[0])
+  for window in sideways_phones {
+    tab.resize(window.width, window.height)
+    expect is_in_view(tab, ".board, .order", window)
+  }
+}
+
+test "on a phone held sideways, three taps win the first route" {
+  set_time_limit(120s)
+  window = each(sideways_phones)
+  tab = open_on_phone("/?route=1", window)
+  for key in ["East", "South", "West"] {
+    tab.tap(key)
+    wait(2s)
+    expect is_in_view(tab, ".board, .order", window)
+  }
+
+  expect tab.is_visible("The mail got through")
+}
+
+test "on a phone held sideways, the workshop's map stays in view while a swipe finds the verdict" {
+  set_time_limit(120s)
+  window = each(sideways_phones)
+  tab = open_on_phone(plain_link(10, 10), window)
+  start_from(tab, "a copy of A homemade route")
+  drafted = tab.stored(:local, "draft")
+  expect is_in_view(tab, ".canvas", window)
+
+  tab.finger_down(css(".grounds"), 20.0, 20.0)
+  tab.finger_move(css(".grounds"), 20.0, -400.0)
+  tab.finger_up()
+  expect is_in_view(tab, ".canvas, .readout", window)
+  expect drafted is not none and tab.stored(:local, "draft") == drafted
 }
