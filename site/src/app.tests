@@ -192,3 +192,46 @@ test "on a phone held sideways, the workshop's map stays in view while a swipe f
   expect is_in_view(tab, ".canvas, .readout", window)
   expect drafted is not none and tab.stored(:local, "draft") == drafted
 }
+
+// The corners of each range of sideways windows that the styles treat alike.
+const sideways_windows: List<Window> = [
+  Window { width: 667, height: 375 },
+  Window { width: 667, height: 666 },
+  Window { width: 860, height: 859 },
+  Window { width: 1920, height: 375 },
+  Window { width: 861, height: 560 },
+  Window { width: 861, height: 561 },
+  Window { width: 861, height: 860 },
+  Window { width: 1920, height: 561 },
+  Window { width: 1366, height: 625 },
+  Window { width: 3840, height: 2160 },
+]
+
+// The map is all in view, lies under nothing, and hasn't been shrunk to nothing to get there.
+fn shows_map(tab: BrowserTab, window: Window) -> Bool {
+  map = tab.bounding_box(css(".mat"))
+  others = tab.bounding_boxes(css(".page > header, main > :not(.field)"))
+  is_in_view(tab, ".mat", window)
+    and others.all(other => not other.overlaps(map))
+    and max(map.width, map.height) >= 320.0
+    and not tab.overflows_horizontally(css("html"))
+}
+
+test "in any sideways window, a map of any shape is all in view, to drive or to paint" {
+  set_time_limit(240s)
+  title = "W".repeat(40)
+  (width, height) = each((3, 10), (10, 3), (10, 10))
+  tab = open_link("{plain_link(width, height)}&title={title}")
+  hidden_in_play = sideways_windows.filter(window => {
+    tab.resize(window.width, window.height)
+    not (shows_map(tab, window) and is_in_view(tab, ".order", window))
+  })
+
+  start_from(tab, "a copy of {title}")
+  hidden_in_workshop = sideways_windows.filter(window => {
+    tab.resize(window.width, window.height)
+    not shows_map(tab, window)
+  })
+
+  expect (hidden_in_play, hidden_in_workshop) == ([], [])
+}
