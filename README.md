@@ -15,6 +15,7 @@ It's written in Stet, and drawn in HTML and SVG. Stet's pages are experimental, 
 - **Z** undoes, **Y** redoes and **R** restarts. **H** asks for a hint, which is the next order of a shortest win, or how many orders to undo if there's no win left.
 - Par is the fewest orders that win, and earns three stars. Up to two over earns two, and any other win earns one. Hints and undoing are free.
 - The browser keeps your scores and your unfinished drives. Tabs on the same route share one drive, and a tab that slept through another's orders catches up in place of its first move. Sound is off until you turn it on.
+- **In any sideways window from 667 by 375 up,** a route opens with its whole map and the four arrows in view, and the workshop with its whole map. If the window is at most 860 wide or 560 high, the map stays on the left, and all else scrolls beside it.
 
 ## Today's run and the long haul
 - **Today's run,** in Routes, goes by the player's own date. From Monday to Friday it opens that day's run, at `?day=2027-03-05`.
@@ -121,7 +122,7 @@ These hold for any map, any fuel and any orders. They all have the same two gaps
 - In page tests, two `tested claim`s in game.stet check after every event that the page counts just the orders that the trip does, and that the picture comes to rest on the trip's position. Generated sessions of orders, undos, redos, restarts and reloads are compared with a plain model of the history, in one tab and across three.
 - Page tests read back the trucks, the tanks, the ledger, the preview, the radio's words and the scores. They also cover the keys, drags with a mouse or a finger, interrupted drives and drags, reloads, damaged saves, full storage, a tab that has slept, one dialog at a time and today's date in two time zones.
 - Page tests make, send, open, play, list and remove made routes, and try each kind of link that's refused. They paint by mouse, finger and keyboard, interrupt strokes, change the draft during a search, refuse a copy, and damage the draft and the list. Generated workshop sessions in two tabs are compared with a plain model. The forms of a link, a made route's id, a saved draft and a saved list are pinned.
-- In Chromium, tests measure that each preview arrow begins under its own truck, that maps of every extreme shape fit the window, and that on a phone 360 pixels wide the margins' letters and numbers are about 12 pixels or more. Trucks that share a square are drawn smaller, and so are their numbers.
+- In Chromium, tests measure that each preview arrow begins under its own truck, that maps of every extreme shape fit the window, and that on a phone 360 pixels wide the margins' letters and numbers are about 12 pixels or more. Trucks that share a square are drawn smaller, and so are their numbers. They also measure that the map and the arrows are in view on three sideways phones, and in ten sideways windows up to 3840 by 2160.
 
 Nothing checks how the tones sound, and it hasn't been tried on a real phone.
 

@@ -28,7 +28,7 @@ main {
 .field { grid-area: field }
 .dashboard { grid-area: dashboard; display: grid; align-content: start; gap: 14px }
 
-@media (max-width: 860px) {
+@media (max-width: 860px), (max-height: 560px) {
   .page { --map-height: 480px; max-width: 620px; padding-inline: 10px }
   header { padding: 4px 0 }
   header button { padding-inline: 10px }
@@ -40,4 +40,39 @@ main {
   main { grid-template: "briefing" "goals" "field" "dashboard" / minmax(0, 1fr) }
   .briefing h2 { font-size: 1.2rem }
   .briefing p { font-size: .85rem; line-height: 1.35 }
+}
+
+/* In a sideways window, the map gives way to a briefing that runs long. The spacer makes the first
+   two rows end at the window's foot, so 100cqh is the height that the briefing leaves. The map may
+   also use the page's padding. The workshop's heading has a fixed height, which the 151px allows for. */
+@media (orientation: landscape) and (width > 860px) and (height > 560px) {
+  .page { --map-height: min(var(--map-width) / 1.25, 100dvh - 151px, 100cqh + 10px) }
+  main { grid-template: "briefing goals" minmax(min-content, 0) "field dashboard" auto ". dashboard" 1fr / minmax(0, 1fr) 360px; row-gap: 0 }
+  main::before { content: ""; grid-area: 1 / 1 / 3; height: calc(100dvh - 75px) }
+  .field, .dashboard { margin-top: 10px }
+  .field { container-type: size }
+
+  /* Any higher, and it would push the radio's arrows out of sight. */
+  .briefing { max-height: calc(100dvh - 405px); overflow-y: auto }
+}
+
+/* In a small one, the map stays on the left, and all else scrolls beside it. */
+@media (orientation: landscape) and (560px <= width <= 860px), (width > 860px) and (height <= 560px) {
+  .page {
+    --side: clamp(290px, 38vw, 380px);
+    --map-place: 8px calc(var(--side) + 10px) 8px 10px;
+    --map-height: calc(100dvh - 16px);
+    max-width: var(--side);
+    margin-right: 0;
+    padding-inline: 0 10px;
+  }
+
+  header { flex-wrap: nowrap; gap: 0 }
+  h1 { font-size: .9rem }
+
+  /* The radio comes first, so that no title can push its arrows out of sight. */
+  main { grid-template: "." "briefing" "goals" / minmax(0, 1fr); padding-top: 6px }
+  .dashboard { display: contents }
+  .field, .surveying { position: fixed; inset: var(--map-place); height: auto }
+  .field { display: grid; align-items: center }
 }

@@ -186,8 +186,8 @@ test "on a phone held sideways, the workshop's map stays in view while a swipe f
   drafted = tab.stored(:local, "draft")
   expect is_in_view(tab, ".canvas", window)
 
-  tab.finger_down(css(".grounds"), 20.0, 20.0)
-  tab.finger_move(css(".grounds"), 20.0, -400.0)
+  tab.finger_down(css(".grounds"), 20.0, 70.0)
+  tab.finger_move(css(".grounds"), 20.0, -200.0)
   tab.finger_up()
   expect is_in_view(tab, ".canvas, .readout", window)
   expect drafted is not none and tab.stored(:local, "draft") == drafted
@@ -210,7 +210,8 @@ const sideways_windows: List<Window> = [
 // The map is all in view, lies under nothing, and hasn't been shrunk to nothing to get there.
 fn shows_map(tab: BrowserTab, window: Window) -> Bool {
   map = tab.bounding_box(css(".mat"))
-  others = tab.bounding_boxes(css(".page > header, main > :not(.field)"))
+  others =
+    tab.bounding_boxes(css(".page > header, main > :not(.field, .dashboard), .dashboard > *"))
   is_in_view(tab, ".mat", window)
     and others.all(other => not other.overlaps(map))
     and max(map.width, map.height) >= 320.0

@@ -2,6 +2,7 @@ svg { display: block; width: 100% }
 
 .mat {
   position: relative;
+  width: 100%;
   max-width: calc(var(--map-height) * var(--shape));
   margin-inline: auto;
   overflow: hidden;

@@ -2,6 +2,6 @@
 li { display: flex; align-items: center; gap: 7px; margin: 0; font-weight: 600 }
 .done { color: var(--good) }
 
-@media (max-width: 860px) {
+@media (max-width: 860px), (max-height: 560px) {
   .goals { flex-flow: row wrap; justify-content: space-between; font-size: 12px }
 }

@@ -87,7 +87,7 @@
 
 .on-air { color: var(--amber) }
 
-@media (max-width: 860px) {
+@media (max-width: 860px), (max-height: 560px) {
   .radio::before, .radio::after { content: none }
   .radio { gap: 8px; padding: 10px 10px 14px }
   .display { gap: 4px; padding-block: 6px; font-size: 12px }

@@ -24,7 +24,7 @@ main {
 .garage { grid-area: garage }
 .report { grid-area: report }
 
-@media (max-width: 860px) {
+@media (max-width: 860px), (max-height: 560px) {
   main {
     grid-template:
       "intro history" "particulars particulars" "grounds grounds" "field field" "garage garage" "report report"
@@ -37,4 +37,16 @@ main {
   .history { gap: 4px }
   .history button { padding-inline: 8px }
   .particulars, .grounds, .garage { padding: 7px 8px; border-radius: 14px }
+}
+
+/* The map stays on the left, as in app.css, so a swipe that scrolls the tools never paints. */
+@media (orientation: landscape) and (560px <= width <= 860px), (width > 860px) and (height <= 560px) {
+  main {
+    grid-template:
+      "intro history" "particulars particulars" "grounds grounds" "garage garage" "report report"
+      / minmax(0, 1fr) auto;
+    padding-top: 6px;
+  }
+
+  .field { position: fixed; inset: var(--map-place); display: grid; align-items: center }
 }
