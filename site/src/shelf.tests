@@ -97,3 +97,25 @@ test "Routes fits a narrow phone, even with the longest title" {
   tab.click("Routes")
   expect tab.count(css(".yours li")) == 1 and not tab.overflows_horizontally(css("dialog, .make"))
 }
+
+test "two removals are undone, each to its place, and one that isn't undone lasts" {
+  set_time_limit(120s)
+  tab = open_link("{small_link}&title=Salt")
+  drive(tab, "NWEWS")
+  follow(tab, "{fueled_link}&title=Pepper")
+  follow(tab, "/?route=1")
+  tab.click("Routes")
+  tab.click("Remove Salt")
+  tab.click("Remove Pepper")
+  expect tab.count(css(".yours a")) == 0
+  for title in each(["Salt", "Pepper"], ["Pepper", "Salt"]) { tab.click("Undo removing {title}") }
+  tab.click("Close")
+  expect listed(tab) == ["Pepper: Par 4", "Salt: Par 5 · best 5"]
+  tab.reload()
+  expect listed(tab) == ["Pepper: Par 4", "Salt: Par 5 · best 5"]
+
+  tab.click("Routes")
+  tab.click("Remove Salt")
+  tab.reload()
+  expect listed(tab) == ["Pepper: Par 4"]
+}
