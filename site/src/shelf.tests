@@ -119,3 +119,54 @@ test "two removals are undone, each to its place, and one that isn't undone last
   tab.reload()
   expect listed(tab) == ["Pepper: Par 4"]
 }
+
+// Routes that differ in the fifth truck's fuel, which is also in their titles.
+fn numbered_link(number: Int) -> Text {
+  "/?map=gggo-gsrg-dggg&trucks=A1.9-B1.9-C1.9-A2.9-D3.{number}&title=No{number}"
+}
+
+// A card is picked by its place. Pressing it removes its route, or undoes that.
+type Place = Int where 0 <= it < 4
+type Step = press(Place) | open_in_other_tab | close_and_reopen
+type Steps = List<Step> where it.size <= 12
+data Card { title: Text, is_removed: Bool = false }
+
+fn Card.button(self) -> Text {
+  if @is_removed { "Undo removing {@title}" } else { "Remove {@title}" }
+}
+
+test "until Routes is closed, whatever was removed can be put back just as it was" (steps: Steps) {
+  set_time_limit(120s)
+  (tab, other) = (open_tab("/?route=1"), open_blank_tab())
+  for number in 0..3 { follow(other, numbered_link(number)) }
+  var cards = [2, 1, 0].map(number => Card { title: "No{number}" }), opened = 3
+  tab.click("Routes")
+  for step in steps {
+    match step {
+      :press(place) => if edit cards.get(place) is some(card) {
+        tab.click(card.button())
+        card.is_removed = not card.is_removed
+      }
+      :open_in_other_tab => {
+        follow(other, numbered_link(opened))
+        cards.insert(0, Card { title: "No{opened}" })
+        opened += 1
+      }
+      :close_and_reopen => {
+        tab.click("Close")
+        tab.click("Routes")
+        cards.retain(card => not card.is_removed)
+      }
+    }
+
+    expect tab.count(css(".yours button")) == cards.size
+    for place, card in cards {
+      expect tab.name_of(css(".yours li:nth-child({place + 1}) button")) == card.button()
+    }
+  }
+
+  tab.reload()
+  tab.click("Routes")
+  expect tab.texts(css(".yours b"))
+    == cards.filter(card => not card.is_removed).map(card => card.title)
+}
