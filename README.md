@@ -33,6 +33,7 @@ It's written in Stet, and drawn in HTML and SVG. Stet's pages are experimental, 
 - **The link** is `?map=ROWS&trucks=TRUCKS&title=TITLE`, as in `?map=gggo-gsrg-dggg&trucks=A1.4-B1.4-C1.4-A2.4-D3.4`. Rows run from north to south, with g for gravel, s sand, r ridge, m marker, d depot and o outpost. Each truck has its square and its cans, in number order. The title is plain text, cut to 40 characters (Unicode code points), and is "A homemade route" if it's blank or left out.
 - The page that opens a link works out the par itself. A link that's malformed, illegal, unwinnable or too big gets a notice saying which, saves nothing, and leads to the first unwon route.
 - **Your routes,** in Routes, lists each made route that was opened for play, once, last opened first, under its latest title. Removing one keeps its score and its drive. Made routes don't count toward the 36 stars.
+- **A removal can be undone until Routes is closed.** It's saved at once, but its card stays, with Undo in place of Remove. The route returns to its place, with its title. If another tab opens it meanwhile, that lists it again, and there's nothing to undo.
 
 ## The rules
 1. Fuel in tanks plus fuel burned always equals the fuel issued, in whole cans.
@@ -121,7 +122,7 @@ These hold for any map, any fuel and any orders. They all have the same two gaps
 - No day is known to have no route. In a single run over the years 2027 to 2126, none needed more than 200 of its 2,000 drafts. A test reaches that notice by allowing the survey a single draft.
 - In page tests, two `tested claim`s in game.stet check after every event that the page counts just the orders that the trip does, and that the picture comes to rest on the trip's position. Generated sessions of orders, undos, redos, restarts and reloads are compared with a plain model of the history, in one tab and across three.
 - Page tests read back the trucks, the tanks, the ledger, the preview, the radio's words and the scores. They also cover the keys, drags with a mouse or a finger, interrupted drives and drags, reloads, damaged saves, full storage, a tab that has slept, one dialog at a time and today's date in two time zones.
-- Page tests make, send, open, play, list and remove made routes, and try each kind of link that's refused. They paint by mouse, finger and keyboard, interrupt strokes, change the draft during a search, refuse a copy, and damage the draft and the list. Generated workshop sessions in two tabs are compared with a plain model. The forms of a link, a made route's id, a saved draft and a saved list are pinned.
+- Page tests make, send, open, play, list, remove and put back made routes, and try each kind of link that's refused. They paint by mouse, finger and keyboard, interrupt strokes, change the draft during a search, refuse a copy, and damage the draft and the list. Generated workshop sessions in two tabs are compared with a plain model, and so are six random sessions of removals and undos. The forms of a link, a made route's id, a saved draft and a saved list are pinned.
 - In Chromium, tests measure that each preview arrow begins under its own truck, that maps of every extreme shape fit the window, and that on a phone 360 pixels wide the margins' letters and numbers are about 12 pixels or more. Trucks that share a square are drawn smaller, and so are their numbers. They also measure that the map and the arrows are in view on three sideways phones, and in ten sideways windows up to 3840 by 2160.
 
 Nothing checks how the tones sound, and it hasn't been tried on a real phone.
@@ -140,4 +141,4 @@ It's all in site/src.
 | game, progress, navigation, scout, controls, beeps, drafting, shelf | The page's state |
 | app, map/, panels/, dialogs/, workshop/ | The views |
 
-Of Stet's parts it uses the look, icons, dialog, shortcuts, toasts, extra/undo and extra/gestures. It leaves out extra/data_table, since the five fuel gauges have nothing to sort or filter and must stay in the order of their numbers; extra/zoomable, since a map always fits and a drag on it is an order or a stroke; tooltips, since pointing at an arrow already shows its effect on the map; and widgets/list_keys, since it moves along one list, and the workshop's cursor moves over a grid. Your routes are picture cards in a fixed order, like the twelve, so they aren't a table either. The workshop doesn't use extra/gestures, since a stroke has to begin at the press, and needs squares and not motions.
+Of Stet's parts it uses the look, icons, dialog, shortcuts, toasts, extra/undo and extra/gestures. It leaves out extra/data_table, since the five fuel gauges have nothing to sort or filter and must stay in the order of their numbers; extra/zoomable, since a map always fits and a drag on it is an order or a stroke; tooltips, since pointing at an arrow already shows its effect on the map; and widgets/list_keys, since it moves along one list, and the workshop's cursor moves over a grid. Your routes are picture cards in a fixed order, like the twelve, so they aren't a table either. A removal's Undo is on its card and not in a toast, since any number may be waiting, and their toasts would cover the list on a phone. The workshop doesn't use extra/gestures, since a stroke has to begin at the press, and needs squares and not motions.

@@ -1,3 +1,4 @@
+import random
 import test_tabs { BrowserTab, css, open_blank_tab, open_tab, wait }
 import ./driving {
   drive, follow, fueled_link, heading, open_link, orders_shown, small_link, stars_shown,
@@ -126,22 +127,31 @@ fn numbered_link(number: Int) -> Text {
 }
 
 // A card is picked by its place. Pressing it removes its route, or undoes that.
-type Place = Int where 0 <= it < 4
-type Step = press(Place) | open_in_other_tab | close_and_reopen
-type Steps = List<Step> where it.size <= 12
-data Card { title: Text, is_removed: Bool = false }
+type Step = press(place: Int) | open_in_other_tab | close_and_reopen
 
-fn Card.button(self) -> Text {
+// The list's styles need Chromium, where a session takes seconds, so there are a few long ones.
+fn session(seed: Int) -> List<Step> {
+  var rng = random.new(seed)
+  List.filled_by(24, _ => match rng.below(12) {
+    0 | 1 => Step.open_in_other_tab
+    2 => Step.close_and_reopen
+    else => Step.press(rng.below(4))
+  })
+}
+
+data ModelCard { title: Text, is_removed: Bool = false }
+
+fn ModelCard.button(self) -> Text {
   if @is_removed { "Undo removing {@title}" } else { "Remove {@title}" }
 }
 
-test "until Routes is closed, whatever was removed can be put back just as it was" (steps: Steps) {
+test "until Routes is closed, whatever was removed can be put back just as it was" {
   set_time_limit(120s)
   (tab, other) = (open_tab("/?route=1"), open_blank_tab())
   for number in 0..3 { follow(other, numbered_link(number)) }
-  var cards = [2, 1, 0].map(number => Card { title: "No{number}" }), opened = 3
+  var cards = [2, 1, 0].map(number => ModelCard { title: "No{number}" }), opened = 3
   tab.click("Routes")
-  for step in steps {
+  for step in session(each(0..6)) {
     match step {
       :press(place) => if edit cards.get(place) is some(card) {
         tab.click(card.button())
@@ -149,7 +159,7 @@ test "until Routes is closed, whatever was removed can be put back just as it wa
       }
       :open_in_other_tab => {
         follow(other, numbered_link(opened))
-        cards.insert(0, Card { title: "No{opened}" })
+        cards.insert(0, ModelCard { title: "No{opened}" })
         opened += 1
       }
       :close_and_reopen => {
@@ -169,4 +179,49 @@ test "until Routes is closed, whatever was removed can be put back just as it wa
   tab.click("Routes")
   expect tab.texts(css(".yours b"))
     == cards.filter(card => not card.is_removed).map(card => card.title)
+}
+
+fn with_salt_and_pepper() -> BrowserTab {
+  tab = open_link("{small_link}&title=Salt")
+  follow(tab, "{fueled_link}&title=Pepper")
+  tab.click("Routes")
+  tab
+}
+
+test "a finger or the keyboard undoes a removal, and a press that's doubled or held counts once" {
+  set_time_limit(120s)
+  tab = with_salt_and_pepper()
+  hand = each("finger", "keyboard", "double click")
+  for (button, titles) in [("Remove Pepper", "Salt"), ("Undo removing Pepper", "Pepper Salt")] {
+    match hand {
+      "finger" => tab.tap(button)
+      "double click" => tab.double_click(button)
+      else => {
+        if button == "Remove Pepper" { tab.focus(button) }
+        tab.key_down("enter")
+        tab.key_repeat("enter")
+        tab.key_up("enter")
+      }
+    }
+
+    wait(1s)
+    expect tab.texts(css(".yours b")).join(" ") == titles
+  }
+}
+
+test "an undo leaves a route as it is if another tab has opened it again, even unheard" {
+  set_time_limit(120s)
+  tab = with_salt_and_pepper()
+  tab.click("Remove Salt")
+  if each(true, false) {
+    _ = open_link("{small_link}&title=Rock")
+    expect tab.count(css(".removed")) == 0
+  } else {
+    elsewhere = open_link("{fueled_link}&title=Pepper", browser: "elsewhere")
+    follow(elsewhere, "{small_link}&title=Rock")
+    tab.store(:local, "made-routes", elsewhere.stored(:local, "made-routes"), is_heard: false)
+    tab.click("Undo removing Salt")
+  }
+
+  expect tab.texts(css(".yours b")) == ["Rock", "Pepper"]
 }

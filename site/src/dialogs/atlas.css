@@ -3,7 +3,7 @@
 
 nav, .yours { display: grid; grid-template-columns: repeat(auto-fill, minmax(min(165px, 45%), 1fr)); gap: 10px }
 
-a { display: grid; gap: 1px; padding: 7px; border-radius: 12px; background: #ffffff0d; color: inherit; font-size: 14px; text-decoration: none }
+a, .removed { display: grid; gap: 1px; padding: 7px; border-radius: 12px; background: #ffffff0d; color: inherit; font-size: 14px; text-decoration: none }
 a:hover { background: #ffffff20 }
 a[aria-current] { box-shadow: inset 0 0 0 2px var(--amber) }
 
@@ -24,9 +24,14 @@ h3 { margin: 18px 0 8px; font: 700 1.15rem var(--font-heading) }
 
 .yours { margin: 0; padding: 0; list-style: none; outline: none }
 .yours li { position: relative; display: grid; margin: 0 }
-.yours a { grid-template-rows: auto 1fr auto; overflow-wrap: anywhere }
+.yours a, .removed { grid-template-rows: auto 1fr auto; overflow-wrap: anywhere }
 
 /* The list has no limit, so the browser is spared the pictures that are out of sight. */
 .yours .thumbnail { background: #b66041; content-visibility: auto }
 
 .remove { position: absolute; top: 3px; left: 3px; background: #261d38e6 }
+
+/* It's as large as the card was, so that nothing moves under the pointer. */
+.removed { background: none; outline: 1px dashed #ffffff40; outline-offset: -1px; color: var(--faded) }
+.removed .thumbnail { opacity: .25 }
+.removed s { font-weight: bolder }

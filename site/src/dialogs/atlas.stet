@@ -3,6 +3,7 @@ import icons { Icon }
 import router
 import widgets/dialog { Dialog }
 import ../campaign { routes }
+import ../desert { Desert }
 import ../draft { Draft, blank }
 import ../drafting
 import ../game
@@ -11,7 +12,7 @@ import ../map/board { Chart }
 import ../navigation
 import ../progress
 import ../route { Route, most_stars }
-import ../shelf
+import ../shelf { Card }
 import ../survey { Kind }
 import ./stars { Stars }
 
@@ -79,41 +80,62 @@ view MakeRoute(on.choose) {
 }
 
 view YourRoutes(on.choose) {
-  live made = shelf.routes()
+  live listing = shelf.listing()
+
+  // One button both removes and undoes, so a double click or a held Enter counts only once.
+  fn press(event: PointerEvent, card: Card) {
+    if event.click_count > 1 { return }
+    if card.is_removed { @listing.undo(card.charted.id) } else { @listing.remove(card.charted.id) }
+  }
 
   <h3>"Your routes"</h3>
-  if @made.is_empty() {
+  if @listing.cards.is_empty() {
     <small>"Routes that you make or are sent go here, once you open them."</small>
   }
   <ul class="yours" aria-label="Your routes" tabindex="-1">
-    for charted in @made {
+    for card in @listing.cards key card.charted.id {
+      charted = card.charted
       <li>
-        <a
-          href={Link.to(charted).address()}
-          aria-current={if navigation.is_showing(charted) { "page" }}
-          on.click={on.choose()}
-        >
-          <Summary name={charted.title} charted={charted} is_cropped={false}/>
-        </a>
+        if card.is_removed {
+          <div class="removed">
+            <Thumbnail land={charted.land} is_cropped={false}/>
+            <s>{charted.title}</s>
+            <span>"Removed"</span>
+          </div>
+        } else {
+          <a
+            href={Link.to(charted).address()}
+            aria-current={if navigation.is_showing(charted) { "page" }}
+            on.click={on.choose()}
+          >
+            <Summary name={charted.title} charted={charted} is_cropped={false}/>
+          </a>
+        }
         <button
-          class="icon remove"
-          aria-label="Remove {charted.title}"
-          on.click={shelf.remove(charted.id)}
+          class="remove"
+          class.icon={not card.is_removed}
+          aria-label="{if card.is_removed { "Undo removing" } else { "Remove" }} {charted.title}"
+          on.click={press(event, card)}
+          on.keydown.enter={if event.repeat { event.prevent_default() }}
         >
-          <Icon name={icons.trash_2}/>
+          if card.is_removed { <Icon name={icons.undo_2}/>"Undo" } else { <Icon name={icons.trash_2}/> }
         </button>
       </li>
     }
   </ul>
 }
 
-view Summary(name: Str, charted: Route, is_cropped: Bool = true) {
+view Thumbnail(land: Desert, is_cropped: Bool) {
   <Chart
     class="thumbnail"
-    land={charted.land}
+    land={land}
     aria-hidden="true"
     preserveAspectRatio={if is_cropped { "xMidYMid slice" } else { "xMidYMid meet" }}
   ></Chart>
+}
+
+view Summary(name: Str, charted: Route, is_cropped: Bool = true) {
+  <Thumbnail land={charted.land} is_cropped={is_cropped}/>
   <b>{name}</b>
   <span class="score">
     <small>
