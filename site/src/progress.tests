@@ -1,4 +1,4 @@
-import test_tabs { css, open_tab, wait }
+import test_tabs { BrowserTab, css, open_blank_tab, open_tab, wait }
 import ./driving { drive, orders_shown, tanks }
 
 with test_tabs
@@ -116,4 +116,48 @@ test "orders that couldn't be saved stay in play when a tab on another route sav
   drive(tab, "N")
   expect orders_shown(tab) == "↑→↓↑"
   expect tab.is_visible("Your changes couldn't be saved on this device.")
+}
+
+const notice = "Some saved progress couldn't be read."
+
+fn open_with(saved: Str?) -> BrowserTab {
+  tab = open_blank_tab()
+  tab.store(:local, "logbook", saved)
+  tab.visit("/?route=1")
+  tab
+}
+
+fn total(tab: BrowserTab) -> Text {
+  tab.click("Routes")
+  shown = tab.texts(css(".total")).join("")
+  tab.click("Close")
+  shown
+}
+
+const one_bad_drive = `{"best": {"radio-check": 3, "flagged-down": 4}, `
+  + `"unfinished": {"dead-reckoning": ["up"], "the-last-post": ["north", "east"]}}`
+
+test "a drive that can't be read costs only itself, and is mentioned until it's set aside" {
+  set_time_limit(120s)
+  tab = open_with(one_bad_drive)
+  expect total(tab) == "6 of 36 stars" and tab.is_visible(notice)
+  drive(tab, "E")
+  tab.reload()
+  expect total(tab) == "6 of 36 stars" and not tab.is_visible(notice)
+  expect tab.stored(:local, "logbook.unread") == one_bad_drive
+  for (number, orders) in [(1, "→"), (11, ""), (12, "↑→")] {
+    tab.visit("/?route={number}")
+    expect orders_shown(tab) == orders
+  }
+}
+
+test "the notice shows for a bad best or a logbook that isn't JSON, and not for a sound one" {
+  (saved, stars, is_damaged) = each<(Text?, Int, Bool)>(
+    (`{"best": {"radio-check": "three", "flagged-down": 4}}`, 3, true),
+    ("not JSON", 0, true),
+    (`{"best": {"radio-check": 3, "flagged-down": 4}}`, 6, false),
+    (none, 0, false),
+  )
+  tab = open_with(saved)
+  expect total(tab) == "{stars} of 36 stars" and tab.is_visible(notice) == is_damaged
 }
