@@ -161,3 +161,66 @@ test "the notice shows for a bad best or a logbook that isn't JSON, and not for 
   tab = open_with(saved)
   expect total(tab) == "{stars} of 36 stars" and tab.is_visible(notice) == is_damaged
 }
+
+// What may be saved as one route's best, or as its drive.
+type Saved = nothing | sound | garbled(Garble) | written_twice
+type Garble = word | null | object | fraction | huge | bad_order | deep
+
+fn Garble.text(self) -> Text {
+  match self {
+    :word => `"three"`
+    :null => "null"
+    :object => `{"orders": 3}`
+    :fraction => "3.5"
+    :huge => "1e999"
+    :bad_order => `["north", "up"]`
+    :deep => "[".repeat(200) + "]".repeat(200)
+  }
+}
+
+const ids: List<Text> = ["flagged-down", "day-2027-01-08", "haul-2027-03-06"]
+
+fn section(saves: [Saved], sound: Str) -> Text {
+  var members = List<Text>()
+  for i, saved in saves {
+    values: List<Text> = match saved {
+      :nothing => []
+      :sound => [sound]
+      :garbled(garble) => [garble.text()]
+      :written_twice => [sound, sound]
+    }
+
+    for value in values { members.push("{json.quote(ids[i])}: {value}") }
+  }
+
+  "\{{members.join(", ")}}"
+}
+
+// The page finds the logbook as it loads, or hears of it, or sleeps through it and then saves.
+type Arrival = at_load | heard | unheard
+
+test "whatever is damaged, and whenever, all else is kept, and the player is told" (
+  bests: [Saved; 3],
+  drives: [Saved; 3],
+  arrival: Arrival,
+) {
+  set_time_limit(120s)
+  saved = `{"best": ` + section(bests, "9") + `, "unfinished": ` + section(drives, `["west"]`) + "}"
+  tab = open_with(if arrival == :at_load { saved } else { none })
+  if arrival != :at_load {
+    tab.store(:local, "logbook", saved, is_heard: arrival == :heard)
+  }
+
+  tab.press("right")
+
+  after = json.decode<Logbook>(tab.stored(:local, "logbook") else panic("the order is saved"))
+  expect after.drive_on("radio-check") == [:east]
+  for i, id in ids {
+    expect after.best.get(id) == if bests[i] == :sound { some(9) } else { none }
+    expect after.drive_on(id) == if drives[i] == :sound { [Direction.west] } else { [] }
+  }
+
+  is_damaged = [bests, drives].any(saves => saves.any(it => it is :garbled(_) | :written_twice))
+  expect tab.count(css("[data-kind=warning]", showing: notice)) == if is_damaged { 1 } else { 0 }
+  expect tab.stored(:local, "logbook.unread") == if is_damaged { some(saved) } else { none }
+}
