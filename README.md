@@ -15,6 +15,7 @@ It's written in Stet, and drawn in HTML and SVG. Stet's pages are experimental, 
 - **Z** undoes, **Y** redoes and **R** restarts. **H** asks for a hint, which is the next order of a shortest win, or how many orders to undo if there's no win left.
 - Par is the fewest orders that win, and earns three stars. Up to two over earns two, and any other win earns one. Hints and undoing are free.
 - The browser keeps your scores and your unfinished drives. Tabs on the same route share one drive, and a tab that slept through another's orders catches up in place of its first move. Sound is off until you turn it on.
+- **A saved best or drive that can't be read costs only itself,** and nothing is repaired by guessing, so a drive with one bad order is dropped whole, and so is an entry that's written twice. The page says "Some saved progress couldn't be read." until that's dismissed, and sets the damaged logbook aside as "logbook.unread". The next save keeps all that could be read.
 - **In any sideways window from 667 by 375 up,** a route opens with its whole map and the four arrows in view, and the workshop with its whole map. If the window is at most 860 wide or 560 high, the map stays on the left, and all else scrolls beside it.
 
 ## Today's run and the long haul
@@ -59,12 +60,13 @@ Players rely on these too:
 10. A link opens exactly the map, trucks and fuel that were sent, for anyone.
 11. No route ever shows or changes another's score or drive. A made route's belong to its map, trucks and fuel, whatever its title, and are apart from those of the twelve, the days and the long hauls, even for an exact copy. A long haul's are apart from those of its date's run.
 12. A long haul can be won in exactly its par, and no fewer, and that par is at least 10. It's a legal route, and the scout always has advice on it.
+13. Damage to one saved best or drive never costs another, and never goes unmentioned.
 
 ## Limits
 - **The scout gives up after 150,000 positions,** where a position is the trucks' squares, their fuel and whether the mail is delivered. A made route that isn't settled by then is too big to check. The limit is a count and not a time, so it's the same on every device. Reaching it took about a second in Chromium, on another thread. If the browser can't load that thread's script, the page waits for the search.
 - **A long haul is worked out each time it's opened,** on another thread. In Chromium, those of 2028 typically took half a second, and the slowest took three. A slower device takes longer, and gets the same route.
 - **A restart or an undo can't be reversed after a reload.** Only the current orders are saved, so a slip on R is final once the page is reloaded, its address changes or another tab drives that route. A winning drive isn't kept either, only its count.
-- **Scores may not survive a crash or a damaged logbook.** They're one value in the browser's local storage. A killed browser can lose its last minute, two tabs that save within milliseconds can lose one save, and one entry that can't be read sets the whole logbook aside, as "logbook.unread". If a save fails and another tab then saves, the first tab shows a notice, and saves nothing until it's reloaded. A best that's edited by hand is believed.
+- **Scores may not survive a crash or a damaged logbook.** They're one value in the browser's local storage. A killed browser can lose its last minute, and two tabs that save within milliseconds can lose one save. A logbook that's no longer JSON can't be read at all. Only the latest damaged one is set aside, if there's room, and the page never offers it back. If a save fails and another tab then saves, the first tab shows a notice, and saves nothing until it's reloaded. A best that's edited by hand is believed.
 - **There's one draft,** which tabs share and a reload keeps. Its last 1,000 changes can be undone, but not after a reload, or once another tab has changed it.
 - **The draft and the list are each saved apart from the scores,** so damage to them costs none. A damaged draft gives way to blank gravel. An entry whose route is damaged is left out of the list, and a list that can't be read at all starts again. A par that's edited by hand shows in the list until its route is opened.
 - **The list has no limit,** but a long one slows Routes. It took under a second to open with 50 of the largest maps, and over two with 300.
@@ -122,6 +124,7 @@ These hold for any map, any fuel and any orders. They all have the same two gaps
 - No day is known to have no route. In a single run over the years 2027 to 2126, none needed more than 200 of its 2,000 drafts. A test reaches that notice by allowing the survey a single draft.
 - In page tests, two `tested claim`s in game.stet check after every event that the page counts just the orders that the trip does, and that the picture comes to rest on the trip's position. Generated sessions of orders, undos, redos, restarts and reloads are compared with a plain model of the history, in one tab and across three.
 - Page tests read back the trucks, the tanks, the ledger, the preview, the radio's words and the scores. They also cover the keys, drags with a mouse or a finger, interrupted drives and drags, reloads, damaged saves, full storage, a tab that has slept, one dialog at a time and today's date in two time zones.
+- Generated logbooks have any of their bests and drives damaged, and reach the page as it loads, from another tab or while it sleeps. Every sound entry has to outlast the next save, with the notice and the copy just when something was lost.
 - Page tests make, send, open, play, list, remove and put back made routes, and try each kind of link that's refused. They paint by mouse, finger and keyboard, interrupt strokes, change the draft during a search, refuse a copy, and damage the draft and the list. Generated workshop sessions in two tabs are compared with a plain model, and so are six random sessions of removals and undos. The forms of a link, a made route's id, a saved draft and a saved list are pinned.
 - In Chromium, tests measure that each preview arrow begins under its own truck, that maps of every extreme shape fit the window, and that on a phone 360 pixels wide the margins' letters and numbers are about 12 pixels or more. Trucks that share a square are drawn smaller, and so are their numbers. They also measure that the map and the arrows are in view on three sideways phones, and in ten sideways windows up to 3840 by 2160.
 

@@ -1,5 +1,5 @@
 import test_tabs { BrowserTab, css, open_blank_tab, open_tab, wait }
-import ./driving { drive, orders_shown, tanks }
+import ./driving { drive, orders_shown, stars_shown, tanks }
 
 with test_tabs
 
@@ -223,4 +223,55 @@ test "whatever is damaged, and whenever, all else is kept, and the player is tol
   is_damaged = [bests, drives].any(saves => saves.any(it => it is :garbled(_) | :written_twice))
   expect tab.count(css("[data-kind=warning]", showing: notice)) == if is_damaged { 1 } else { 0 }
   expect tab.stored(:local, "logbook.unread") == if is_damaged { some(saved) } else { none }
+}
+
+test "a whole section that's damaged costs only itself, and one from a later version costs nothing" {
+  (best, drives) = (`{"radio-check": 3}`, `{"radio-check": ["east"]}`)
+  (members, stars, orders, is_damaged) = each(
+    (`"best": 7, "unfinished": ` + drives, 0, "→", true),
+    (`"bezt": ` + best + `, "unfinished": ` + drives, 0, "→", true),
+    (`"unfinished": [], "best": ` + best, 3, "", true),
+    (`"unfinished": null, "best": ` + best, 3, "", false),
+    (`"laps": 2, "best": ` + best + `, "unfinished": ` + drives, 3, "→", false),
+  )
+  tab = open_with("\{{members}}")
+  expect (stars_shown(tab), orders_shown(tab)) == (stars, orders)
+  expect tab.is_visible(notice) == is_damaged
+}
+
+test "a logbook of which nothing can be read is mentioned at once, and a win sets it aside" {
+  saved = each("", "null", "[]", `{"best": {"radio-check": 3`)
+  tab = open_with(none)
+  tab.store(:local, "logbook", saved)
+  wait(10m)
+  expect tab.is_visible(notice)
+  drive(tab, "ESW")
+  tab.reload()
+  expect stars_shown(tab) == 3 and not tab.is_visible(notice)
+  expect tab.stored(:local, "logbook.unread") == saved
+}
+
+test "a winning order is the first to meet the damage, and still keeps the other scores" {
+  tab = open_with(none)
+  drive(tab, "ES")
+  saved = `{"best": {"flagged-down": 4, "soft-going": []}}`
+  tab.store(:local, "logbook", saved, is_heard: false)
+  tab.press("left")
+  expect tab.is_visible(notice) and tab.stored(:local, "logbook.unread") == saved
+  tab.reload()
+  expect total(tab) == "6 of 36 stars"
+}
+
+test "a damaged logbook is still set aside if storage was full when it was found" {
+  tab = open_blank_tab()
+  tab.store(:local, "logbook", one_bad_drive)
+  tab.set_storage_full(true)
+  tab.visit("/?route=1")
+  drive(tab, "E")
+  expect tab.count(css("[data-kind=warning]", showing: notice)) == 1
+  tab.set_storage_full(false)
+  drive(tab, "S")
+  tab.reload()
+  expect orders_shown(tab) == "→↓" and total(tab) == "6 of 36 stars"
+  expect tab.stored(:local, "logbook.unread") == one_bad_drive
 }

@@ -118,7 +118,11 @@ view YourRoutes(on.choose) {
           on.click={press(event, card)}
           on.keydown.enter={if event.repeat { event.prevent_default() }}
         >
-          if card.is_removed { <Icon name={icons.undo_2}/>"Undo" } else { <Icon name={icons.trash_2}/> }
+          if card.is_removed {
+            <Icon name={icons.undo_2}/>"Undo"
+          } else {
+            <Icon name={icons.trash_2}/>
+          }
         </button>
       </li>
     }
