@@ -68,7 +68,7 @@ Players rely on these too:
 - **A restart or an undo can't be reversed after a reload.** Only the current orders are saved, so a slip on R is final once the page is reloaded, its address changes or another tab drives that route. A winning drive isn't kept either, only its count.
 - **Scores may not survive a crash or a damaged logbook.** They're one value in the browser's local storage. A killed browser can lose its last minute, and two tabs that save within milliseconds can lose one save. A logbook that's no longer JSON can't be read at all. Only the latest damaged one is set aside, if there's room, and the page never offers it back. If a save fails and another tab then saves, the first tab shows a notice, and saves nothing until it's reloaded. A best that's edited by hand is believed.
 - **There's one draft,** which tabs share and a reload keeps. Its last 1,000 changes can be undone, but not after a reload, or once another tab has changed it.
-- **The draft and the list are each saved apart from the scores,** so damage to them costs none. A damaged draft gives way to blank gravel. An entry whose route is damaged is left out of the list, and a list that can't be read at all starts again. A par that's edited by hand shows in the list until its route is opened.
+- **The draft and the list are each saved apart from the scores,** so damage to them costs none. A damaged draft gives way to blank gravel. An entry that's damaged is left out of the list, and a list that can't be read at all starts again, both with no notice. A par that's edited by hand shows in the list until its route is opened.
 - **The list has no limit,** but a long one slows Routes. It took under a second to open with 50 of the largest maps, and over two with 300.
 
 ## What's proved

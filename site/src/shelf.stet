@@ -12,7 +12,7 @@ Entry is Json
 
 // The last that was opened comes first.
 data Shelf { entries: List<Entry> = [] }
-Shelf is Json
+Shelf is Json { is_saved = true }
 
 fn Entry.of(charted: Route) -> Entry { Entry { sent: Link.to(charted), par: charted.par } }
 
@@ -36,7 +36,15 @@ fn Shelf.routes(self) -> List<Route> {
 
 fn Shelf.remove(edit self, id: Str) { @entries.retain(entry => entry.route()?.id != id) }
 
-live shelf = storage.slot("made-routes", Shelf {})
+// An entry that can't be read costs only itself.
+fn readable_part(text: Str) -> Shelf? {
+  if json.try_decode<Shelf>(text) is some(sound) { return sound }
+  doc = json.parse(text) catch _ { return none }
+  items = try doc.at("entries").as_list()
+  Shelf { entries: items.list().filter_map(item => json.try_decode<Entry>(item.json())) }
+}
+
+live shelf = storage.slot("made-routes", Shelf {}, from_text: readable_part)
 
 pub fn put_first(charted: Route) {
   @shelf.change(it => {
