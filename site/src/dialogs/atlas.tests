@@ -1,5 +1,5 @@
 // What "Today's run" opens through the week.
-import test_tabs { BrowserTab, css, open_blank_tab, wait }
+import test_tabs { BrowserTab, css, open_blank_tab, open_tab, wait }
 import time
 import ../driving { drive, follow, heading, orders_shown, squares, stars_shown, tanks }
 import ../making { fields, map_shown, start_from }
@@ -9,12 +9,14 @@ with test_tabs
 const weekday_words = "A new desert every day"
 const weekend_words = "A long haul for the weekend"
 
+fn moment_of(written: Str) -> Moment { time.parse(written) else panic("it's a real time") }
+
 // A new browser, at a moment after 09:00 UTC on 1 March 2027, which is when a test's clock starts.
 fn player_at(moment: Str, zone: Str = "UTC", address: Str = "/") -> BrowserTab {
   // The tab comes first, since the page's clock counts a wait twice if no tab is open yet.
   tab = open_blank_tab(browser: moment)
   tab.set_time_zone(zone)
-  wait((time.parse(moment) else panic("it's a real time")) - Clock.now())
+  wait(moment_of(moment) - Clock.now())
   follow(tab, address)
   tab
 }
@@ -129,4 +131,31 @@ test "Routes leads to a long haul on every Saturday and Sunday of 2028" {
     expect tab.attribute(css(".daily"), "href")?.ends_with("?haul={day}") == true
     tab.click("Close")
   }
+}
+
+test "Routes that's left open on Friday night leads to Saturday's long haul in the morning" {
+  set_time_limit(120s)
+  tab = player_at("2027-03-05T22:00:00Z")
+  tab.click("Routes")
+  tab.hide()
+  wait(11h)
+  tab.show()
+  expect tab.texts(css(".daily small")) == [weekend_words]
+  tab.click(css(".daily"))
+  wait(1s)
+  expect summary(tab) == saturday
+}
+
+test "a press just after midnight opens the new day's run, and a drive in another tab goes on" {
+  set_time_limit(120s)
+  driver = player_at("2027-03-07T23:59:00Z", address: "/?haul=2027-03-07")
+  drive(driver, "N")
+  tab = open_tab("/", browser: "2027-03-07T23:59:00Z")
+  wait(moment_of("2027-03-07T23:59:57Z") - Clock.now())
+  tab.click("Routes")
+  wait(5s)
+  tab.click(css(".daily"))
+  wait(2m)
+  expect heading(tab) == "The run of 2027-03-08"
+  expect heading(driver) == "The long haul of 2027-03-07" and orders_shown(driver) == "↑"
 }
