@@ -159,3 +159,40 @@ test "a press just after midnight opens the new day's run, and a drive in anothe
   expect heading(tab) == "The run of 2027-03-08"
   expect heading(driver) == "The long haul of 2027-03-07" and orders_shown(driver) == "↑"
 }
+
+// Midnight between Friday and Saturday, Sunday and Monday, and two weekdays, in UTC. New York's
+// clocks went forward on that Sunday.
+table Midnight | zone: Str          | moment: Str            | before: Str       | after: Str {
+  tokyo        | "Asia/Tokyo"       | "2027-03-05T15:00:00Z" | "day=2027-03-05"  | "haul=2027-03-06"
+  new_york     | "America/New_York" | "2027-03-15T04:00:00Z" | "haul=2027-03-14" | "day=2027-03-15"
+  delhi        | "Asia/Kolkata"     | "2027-03-02T18:30:00Z" | "day=2027-03-02"  | "day=2027-03-03"
+}
+
+type Seconds = Int where 2 <= it <= 150
+
+test "however long Routes has been open, Today's run goes by the date at the press" (
+  midnight: Midnight,
+  opened_before: Seconds,
+  open_for: Seconds,
+  is_by_key: Bool,
+) {
+  set_time_limit(120s)
+  tab = open_blank_tab()
+  tab.set_time_zone(midnight.zone)
+
+  // The half second keeps the press clear of midnight itself.
+  wait(moment_of(midnight.moment) - 1s * opened_before + 500ms - Clock.now())
+  tab.visit("/?route=1")
+  tab.click("Routes")
+  tab.focus(css(".daily"))
+  wait(1s * open_for)
+  since = Clock.now() - moment_of(midnight.moment)
+  query = if since < 0s { midnight.before } else { midnight.after }
+  if since < 0s or since >= 1m {
+    words = if query.starts_with("haul") { weekend_words } else { weekday_words }
+    expect tab.texts(css(".daily small")) == [words]
+  }
+
+  if is_by_key { tab.press("enter") } else { tab.click(css(".daily")) }
+  expect tab.address() == "/?{query}" and tab.count(css("dialog")) == 0
+}
