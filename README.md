@@ -19,7 +19,7 @@ It's written in Stet, and drawn in HTML and SVG. Stet's pages are experimental, 
 - **In any sideways window from 667 by 375 up,** a route opens with its whole map and the four arrows in view, and the workshop with its whole map. If the window is at most 860 wide or 560 high, the map stays on the left, and all else scrolls beside it.
 
 ## Today's run and the long haul
-- **Today's run,** in Routes, goes by the player's own date. From Monday to Friday it opens that day's run, at `?day=2027-03-05`.
+- **Today's run,** in Routes, goes by the player's own date at the moment that it's pressed. Its words catch up within a minute of midnight, or of the tab's waking, and a route that's open at midnight stays open. From Monday to Friday it opens that day's run, at `?day=2027-03-05`.
 - **On Saturday and Sunday it opens a long haul,** at `?haul=2027-03-06`, with a par of at least 10. Each date has its own, which is the same for everyone, and its address opens it on any day. It plays like a day's run, can be copied into the workshop, and doesn't count toward the 36 stars.
 - **A weekend's `?day=` address still opens the run that it always has,** with its own score and drive, though Routes no longer leads there. Players may have sent that address or won that run, so rules 6 and 7 keep it.
 - A weekday has no long haul, so its `?haul=` address leads to the first unwon route, like any other that names no route.
@@ -61,6 +61,7 @@ Players rely on these too:
 11. No route ever shows or changes another's score or drive. A made route's belong to its map, trucks and fuel, whatever its title, and are apart from those of the twelve, the days and the long hauls, even for an exact copy. A long haul's are apart from those of its date's run.
 12. A long haul can be won in exactly its par, and no fewer, and that par is at least 10. It's a legal route, and the scout always has advice on it.
 13. Damage to one saved best or drive never costs another, and never goes unmentioned.
+14. Today's run opens the route for the player's own date at the moment that it's pressed.
 
 ## Limits
 - **The scout gives up after 150,000 positions,** where a position is the trucks' squares, their fuel and whether the mail is delivered. A made route that isn't settled by then is too big to check. The limit is a count and not a time, so it's the same on every device. Reaching it took about a second in Chromium, on another thread. If the browser can't load that thread's script, the page waits for the search.
@@ -119,7 +120,7 @@ These hold for any map, any fuel and any orders. They all have the same two gaps
 - Whole runs of orders are compared with a separate, plain model, on the twelve routes and on generated maps of up to 12 squares by 12. Some are one square wide, so that queues form in all four directions.
 - Each of the twelve pars is checked against the proved solver. The solver is also compared with trying every list of orders on small maps.
 - Tests pin the id, map, trucks and par of the twelve routes and of every day of 2027. They also pin the map, trucks and par of a leap day and of the first and last dates, and read a logbook in today's format. One day's trucks, depot and par are read back from the page.
-- Tests pin every long haul of 2027 and 2028, and those of the first and last weekends. Page tests open one from Routes, win it by hints, reload it, send it to a friend on a Monday and copy it into the workshop. They check that it keeps its score and drive apart from its date's run, and that Routes leads to one on every weekend of 2028.
+- Tests pin every long haul of 2027 and 2028, and those of the first and last weekends. Page tests open one from Routes, win it by hints, reload it, send it to a friend on a Monday and copy it into the workshop. They check that it keeps its score and drive apart from its date's run, and that Routes leads to one on every weekend of 2028. Today's run is pressed at generated moments around midnight, in three time zones.
 - No weekend is known to have no long haul. In a single run over the years 2027 to 2126, none needed more than 1,056 of its 2,000 drafts, no two had the same map, and pars ran from 10 to 16. About two in three are 10.
 - No day is known to have no route. In a single run over the years 2027 to 2126, none needed more than 200 of its 2,000 drafts. A test reaches that notice by allowing the survey a single draft.
 - In page tests, two `tested claim`s in game.stet check after every event that the page counts just the orders that the trip does, and that the picture comes to rest on the trip's position. Generated sessions of orders, undos, redos, restarts and reloads are compared with a plain model of the history, in one tab and across three.

@@ -22,7 +22,6 @@ table tagline(kind: Kind) -> Str {
 }
 
 pub view Atlas(on.close) {
-  var today = navigation.today()
   live earned = routes.sum(charted => progress.stars(charted))
 
   <Dialog class="atlas" aria-label="Choose a route" on.close={on.close()}>
@@ -34,11 +33,7 @@ pub view Atlas(on.close) {
       </button>
     </header>
     <nav>
-      <a class="daily" href={navigation.address_of_day(@today)} on.click={on.close()}>
-        <Icon name={icons.sunrise}/>
-        <b>"Today's run"</b>
-        <small>{tagline(survey.kind_on(@today))}</small>
-      </a>
+      <TodaysRun on.choose={on.close()}/>
       <MakeRoute on.choose={on.close()}/>
       for index, charted in routes {
         <a
@@ -52,6 +47,40 @@ pub view Atlas(on.close) {
     </nav>
     <YourRoutes on.choose={on.close()}/>
   </Dialog>
+}
+
+view TodaysRun(on.choose) {
+  var today = navigation.today()
+
+  // One long sleep until midnight would overrun if the device slept too, or its clock was set.
+  task follow_date {
+    loop {
+      await sleep(10s)
+      @today = navigation.today()
+    }
+  }
+
+  fn choose(event: PointerEvent) {
+    pressed_on = navigation.today()
+    if pressed_on != @today {
+      event.prevent_default()
+      router.push(navigation.address_of_day(pressed_on))
+    }
+
+    on.choose()
+  }
+
+  // The middle button and the link's menu send no click, so the address is renewed at the press.
+  <a
+    class="daily"
+    href={navigation.address_of_day(@today)}
+    on.pointerdown={@today = navigation.today()}
+    on.click={choose(event)}
+  >
+    <Icon name={icons.sunrise}/>
+    <b>"Today's run"</b>
+    <small>{tagline(survey.kind_on(@today))}</small>
+  </a>
 }
 
 // The link leaves the draft as it is. The buttons replace it, which Undo takes back.

@@ -3,6 +3,7 @@ import test_tabs { BrowserTab, css, open_blank_tab, open_tab, wait }
 import time
 import ../driving { drive, follow, heading, orders_shown, squares, stars_shown, tanks }
 import ../making { fields, map_shown, start_from }
+import ../navigation { SurveyBudget }
 
 with test_tabs
 
@@ -168,6 +169,13 @@ table Midnight | zone: Str          | moment: Str            | before: Str      
   delhi        | "Asia/Kolkata"     | "2027-03-02T18:30:00Z" | "day=2027-03-02"  | "day=2027-03-03"
 }
 
+// Where only the address matters, this spares the seconds that a survey takes.
+type NoDrafts {}
+
+NoDrafts is SurveyBudget {
+  fn drafts(self) -> Int { 0 }
+}
+
 type Seconds = Int where 2 <= it <= 150
 
 test "however long Routes has been open, Today's run goes by the date at the press" (
@@ -175,7 +183,7 @@ test "however long Routes has been open, Today's run goes by the date at the pre
   opened_before: Seconds,
   open_for: Seconds,
   is_by_key: Bool,
-) {
+) with SurveyBudget = NoDrafts {} {
   set_time_limit(120s)
   tab = open_blank_tab()
   tab.set_time_zone(midnight.zone)
@@ -195,4 +203,12 @@ test "however long Routes has been open, Today's run goes by the date at the pre
 
   if is_by_key { tab.press("enter") } else { tab.click(css(".daily")) }
   expect tab.address() == "/?{query}" and tab.count(css("dialog")) == 0
+}
+
+test "the link's menu has the new day's address just after midnight" {
+  tab = player_at("2027-03-07T23:59:57Z")
+  tab.click("Routes")
+  wait(3s)
+  tab.right_click(css(".daily"))
+  expect tab.attribute(css(".daily"), "href")?.ends_with("?day=2027-03-08") == true
 }
