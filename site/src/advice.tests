@@ -1,4 +1,7 @@
+import time
+import ./campaign
 import ./fixtures { convoy_along, route_of }
+import ./survey
 
 // East and back takes all six cans, so any other order loses.
 const road = route_of("D~O\n.##", convoy_along([0; 5], [6; 5]))
@@ -22,6 +25,40 @@ test "a search that's cut short leads back to a win, without saying that there's
   expect advise(fueled, [], limit: 3) == :head(:east, 2)
   expect advise(fueled, [:south], limit: 3) == :turn_back(1)
   expect advise(fueled, [:south], limit: 0) == :unsure
+}
+
+fn orders_of(initials: Str) -> List<Direction> {
+  initials.split(' ')
+    .list()
+    .map(
+      initial => Direction.all.first_where(way => way.label.starts_with(initial))
+        else panic("it's an initial")
+    )
+}
+
+test "searches that each end within the limit still add up to the hint's" {
+  // The six lost positions take searches of 1, 2, 4, 5, 7 and 8 positions.
+  shuttle = orders_of("S N S N S N")
+  expect advise(road, shuttle, limit: 14) == :undo(6)
+  expect advise(road, shuttle, limit: 8) == :turn_back(6)
+}
+
+test "a drive that leaves too much to search at every order is all undone, and hints then win" {
+  set_time_limit(240s)
+  haul = survey.route_for(time.Date { year: 2027, month: 7, day: 4 }, kind: :haul)
+    else panic("it has a long haul")
+  expect advise(haul, orders_of("E N E N S N S N S E N S")) == :turn_back(12)
+
+  var orders = List<Direction>()
+  while advise(haul, orders) is :head(way, _) { orders.push(way) }
+  expect orders.size == 11 and haul.par == 11 and Trip(haul, orders).trucks.has_won(haul.land)
+}
+
+test "the last route's hints are found within the limit" {
+  set_time_limit(240s)
+  last = campaign.routes[11]
+  expect advise(last, orders_of("N E S N S N")) == :head(:south, 10)
+  expect advise(last, orders_of("N E S N W")) == :undo(1)
 }
 
 expect Advice.head(:west, 1).words() == "Head west, and you're home."
