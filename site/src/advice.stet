@@ -33,6 +33,9 @@ pub fn advise(charted: Route, orders: [Direction], limit: Int = solver.most_posi
     (result == :unsure) == wins(charted.land, charted.start, orders)
   }
 
+  // However long the drive, it sees no more positions than three full searches can.
+  claim positions_seen() <= 3 * (max(limit, 0) + 4)
+
   var is_certain = true
   for undone in 0..=orders.size {
     // Until a search gives up, every position that has been passed over is lost.
@@ -45,7 +48,7 @@ pub fn advise(charted: Route, orders: [Direction], limit: Int = solver.most_posi
       or solver.solve(charted.land, charted.start, limit: limit) is not :found(_)
 
     trucks = Trip(charted, orders[..orders.size - undone]).trucks
-    match solver.solve(charted.land, trucks, limit: limit) {
+    match solver.explore(charted.land, trucks, limit).outcome {
       :found(_) if undone > 0 => return if is_certain { :undo(undone) } else { :turn_back(undone) }
       :found(rest) => return rest.first().map(way => Advice.head(way, rest.size)) else :unsure
       :gave_up => is_certain = false
@@ -55,6 +58,9 @@ pub fn advise(charted: Route, orders: [Direction], limit: Int = solver.most_posi
 
   :unsure
 }
+
+// By all the searches so far.
+spec fn positions_seen() -> Int { solver.explore.calls.sum(call => call.result?.seen else 0) }
 
 spec fn can_finish(charted: Route, orders: [Direction]) -> Bool {
   can_be_won(charted.land, played(charted.land, charted.start, orders))

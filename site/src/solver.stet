@@ -11,6 +11,9 @@ pub const most_positions = 150_000
 
 pub type Search = found(List<Direction>) | hopeless | gave_up
 
+// What a search came to, and how many positions it saw on the way.
+pub data Effort { outcome: Search, seen: Int }
+
 // How the search first came to a position: by this order, from the visit at that index.
 data Link { from: Int, way: Direction }
 
@@ -24,6 +27,18 @@ pub fn solve(land: Desert, start: Convoy, limit: Int = most_positions) -> Search
   claim if result is :hopeless { not can_be_won(land, start) }
   claim if start.has_won(land) { result is :found([]) }
 
+  explore(land, start, limit).outcome
+}
+
+// The same search, for a caller that makes several and has to keep count. The last position that it
+// explores can lead to four more.
+pub fn explore(land: Desert, start: Convoy, limit: Int) -> Effort {
+  claim if result.outcome is :found(orders) { wins(land, start, orders) }
+  claim if result.outcome is :found(orders) { takes_at_least(land, start, orders.size) }
+  claim if result.outcome is :hopeless { not can_be_won(land, start) }
+  claim if start.has_won(land) { result.outcome is :found([]) }
+  claim 1 <= result.seen <= max(limit, 0) + 4
+
   search(land, start, limit, trucks => trucks)
 }
 
@@ -32,7 +47,7 @@ pub fn solve(land: Desert, start: Convoy, limit: Int = most_positions) -> Search
 pub fn sketch(land: Desert, start: Convoy, limit: Int) -> List<Direction>? {
   claim if result is some(orders) { wins(land, start, orders) }
 
-  outcome = search(land, start, limit, trucks => (trucks.places, trucks.has_delivered))
+  outcome = search(land, start, limit, trucks => (trucks.places, trucks.has_delivered)).outcome
   if outcome is :found(orders) { orders } else { none }
 }
 
@@ -42,38 +57,44 @@ fn search<K: Key + Copy + Owned>(
   start: Convoy,
   limit: Int,
   identity: fn(Convoy) -> K,
-) -> Search {
+) -> Effort {
   spec is_exact = every one: Convoy {
     every other: Convoy {
       if identity(one) == identity(other) { one == other }
     }
   }
 
-  claim if result is :found(orders) { wins(land, start, orders) }
-  claim if start.has_won(land) { result is :found([]) }
+  claim if result.outcome is :found(orders) { wins(land, start, orders) }
+  claim if start.has_won(land) { result.outcome is :found([]) }
+  claim 1 <= result.seen <= max(limit, 0) + 4
 
   // If no two positions are taken for one, it misses no win.
-  claim if is_exact and result is :found(orders) { takes_at_least(land, start, orders.size) }
-  claim if is_exact and result is :hopeless { not can_be_won(land, start) }
+  claim if is_exact and result.outcome is :found(orders) {
+    takes_at_least(land, start, orders.size)
+  }
 
-  if start.has_won(land) { return :found([]) }
+  claim if is_exact and result.outcome is :hopeless { not can_be_won(land, start) }
+
+  if start.has_won(land) { return Effort { outcome: :found([]), seen: 1 } }
 
   var visits: List<Visit> = [Visit { trucks: start, link: none, path: proof_only([]) }]
   var seen = Set.of([identity(start)]), from = 0
   while from < visits.size {
     invariant from <= visits.size and is_on_track(land, start, visits, from)
+    invariant 1 <= visits.size <= max(limit, 0) + 4
     invariant every key in seen {
       any visit in visits { identity(visit.trucks) == key }
     }
 
     invariant if is_exact { are_explored(land, visits, from) }
 
-    if visits.size > limit { return :gave_up }
+    if visits.size > limit { return Effort { outcome: :gave_up, seen: visits.size } }
     spec depth = visits[from].path.size
     spec here = visits[from].trucks
     proof if is_exact { no_win_is_nearer(land, start, visits, from) }
     for tried, way in Direction.all {
       invariant from < visits.size and is_on_track(land, start, visits, from)
+      invariant visits.size <= limit + tried
       invariant visits[from].path.size == depth and visits[from].trucks == here
       invariant every key in seen {
         any visit in visits { identity(visit.trucks) == key }
@@ -95,14 +116,16 @@ fn search<K: Key + Copy + Owned>(
         path: proof_only(visits[from].path + [way]),
       })
 
-      if trucks.has_won(land) { return :found(orders_to_last(visits)) }
+      if trucks.has_won(land) {
+        return Effort { outcome: :found(orders_to_last(visits)), seen: visits.size }
+      }
     }
 
     from += 1
   }
 
   proof if is_exact { no_win_is_left(land, start, visits) }
-  :hopeless
+  Effort { outcome: :hopeless, seen: visits.size }
 }
 
 fn orders_to_last(visits: [Visit]) -> List<Direction> {
