@@ -55,7 +55,7 @@ Players rely on these too:
 
 6. A route's id always means the same map, trucks and par, since scores are saved under it. Its title is free to change.
 7. A date always means the same day's run, and the same long haul, since an address and a score name only the date and which of the two it is.
-8. Pars and hints are true. If a search is too long, the scout says "I can't see that far", and how many orders to undo to reach a win that it can see.
+8. Pars and hints are true, and until the route is won the scout always has advice. If a search or a whole hint reaches its limit, the scout says "I can't see that far", and how many orders to undo to reach a win that it knows, even if that's all of them.
 9. A made route that can be played or sent can be won in exactly its par, and no fewer. No winnable route is called unwinnable, and no verdict is shown for an earlier draft.
 10. A link opens exactly the map, trucks and fuel that were sent, for anyone.
 11. No route ever shows or changes another's score or drive. A made route's belong to its map, trucks and fuel, whatever its title, and are apart from those of the twelve, the days and the long hauls, even for an exact copy. A long haul's are apart from those of its date's run.
@@ -65,6 +65,7 @@ Players rely on these too:
 
 ## Limits
 - **The scout gives up after 150,000 positions,** where a position is the trucks' squares, their fuel and whether the mail is delivered. A made route that isn't settled by then is too big to check. The limit is a count and not a time, so it's the same on every device. Reaching it took about a second in Chromium, on another thread. If the browser can't load that thread's script, the page waits for the search.
+- **A whole hint gets three such searches,** however long the drive. One is from where the trucks are, what's left of two goes on stepping back an order at a time, and the third is from the start. So a lost player may be sent further back than is needed.
 - **A long haul is worked out each time it's opened,** on another thread. In Chromium, those of 2028 typically took half a second, and the slowest took three. A slower device takes longer, and gets the same route.
 - **A restart or an undo can't be reversed after a reload.** Only the current orders are saved, so a slip on R is final once the page is reloaded, its address changes or another tab drives that route. A winning drive isn't kept either, only its count.
 - **Scores may not survive a crash or a damaged logbook.** They're one value in the browser's local storage. A killed browser can lose its last minute, and two tabs that save within milliseconds can lose one save. A logbook that's no longer JSON can't be read at all. Only the latest damaged one is set aside, if there's room, and the page never offers it back. If a save fails and another tab then saves, the first tab shows a notice, and saves nothing until it's reloaded. A best that's edited by hand is believed.
@@ -102,7 +103,9 @@ These hold for any map, any fuel and any orders. They all have the same two gaps
 **Hints** (advice)
 - If the scout names an order, that begins a shortest win, of the length that it gives.
 - If it says that you can't finish, you can't, and it names the fewest orders to undo for there to be a win.
-- If it can't see that far, there's a win after undoing as many as it says, though fewer might do. That it says this only when a search is too long is only tested.
+- If it can't see that far, there's a win after undoing as many as it says, though fewer might do. It says this only after seeing more positions than one search may.
+- However long the drive, a hint's searches see at most 450,012 positions between them. How long those take is only measured.
+- Whenever one full search finds a win from where the trucks are, the scout names its first order.
 - Until you've won, it always has one of those three answers on a day's run, a long haul or a made route. For the twelve routes, that's only tested.
 
 **Made routes** (plan, link, verdict, homemade, draft)

@@ -11,7 +11,8 @@ pub type Advice =
   | unsure
 
 // Gives the next order of a shortest win, or else the fewest orders to undo for there to be one.
-// If a search sees more than `limit` positions, it turns back to the nearest win that it can see.
+// If it can't see that far, it turns back to a win that it can see. A search may see `limit`
+// positions. Those on the way back share twice that, and the one from the start has its own.
 pub fn advise(charted: Route, orders: [Direction], limit: Int = solver.most_positions) -> Advice {
   claim if result is :head(way, orders_left) {
     begins_shortest_win(charted, orders, way, orders_left)
@@ -36,7 +37,14 @@ pub fn advise(charted: Route, orders: [Direction], limit: Int = solver.most_posi
   // However long the drive, it sees no more positions than three full searches can.
   claim positions_seen() <= 3 * (max(limit, 0) + 4)
 
-  var is_certain = true
+  // That never keeps it from naming an order, and it doesn't give up before a search's worth.
+  claim if solver.solve(charted.land, Trip(charted, orders).trucks, limit: limit) is :found(rest) {
+    rest.is_empty() or result == :head(rest[0], rest.size)
+  }
+
+  claim if result is :turn_back(_) { positions_seen() > limit }
+
+  var is_certain = true, spare = 2 * limit
   for undone in 0..=orders.size {
     // Until a search gives up, every position that has been passed over is lost.
     invariant if is_certain {
@@ -47,8 +55,25 @@ pub fn advise(charted: Route, orders: [Direction], limit: Int = solver.most_posi
     invariant undone <= orders.size
       or solver.solve(charted.land, charted.start, limit: limit) is not :found(_)
 
+    // Each search is paid for.
+    invariant positions_seen() == 2 * limit - spare
+    invariant if undone == 0 { positions_seen() == 0 } else { positions_seen() > 0 }
+    invariant positions_seen() <= (if undone <= orders.size { 2 } else { 3 }) * (max(limit, 0) + 4)
+    invariant is_certain or positions_seen() > limit
+    invariant undone == 0
+      or solver.solve(charted.land, Trip(charted, orders).trucks, limit: limit) is not :found(_)
+
+    is_between = 0 < undone < orders.size
+    if is_between and spare <= 0 {
+      is_certain = false
+      continue
+    }
+
     trucks = Trip(charted, orders[..orders.size - undone]).trucks
-    match solver.explore(charted.land, trucks, limit).outcome {
+    effort =
+      solver.explore(charted.land, trucks, if is_between { min(limit, spare) } else { limit })
+    spare -= effort.seen
+    match effort.outcome {
       :found(_) if undone > 0 => return if is_certain { :undo(undone) } else { :turn_back(undone) }
       :found(rest) => return rest.first().map(way => Advice.head(way, rest.size)) else :unsure
       :gave_up => is_certain = false

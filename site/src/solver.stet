@@ -30,15 +30,8 @@ pub fn solve(land: Desert, start: Convoy, limit: Int = most_positions) -> Search
   explore(land, start, limit).outcome
 }
 
-// The same search, for a caller that makes several and has to keep count. The last position that it
-// explores can lead to four more.
+// The same search, for a caller that makes several and has to keep count.
 pub fn explore(land: Desert, start: Convoy, limit: Int) -> Effort {
-  claim if result.outcome is :found(orders) { wins(land, start, orders) }
-  claim if result.outcome is :found(orders) { takes_at_least(land, start, orders.size) }
-  claim if result.outcome is :hopeless { not can_be_won(land, start) }
-  claim if start.has_won(land) { result.outcome is :found([]) }
-  claim 1 <= result.seen <= max(limit, 0) + 4
-
   search(land, start, limit, trucks => trucks)
 }
 
@@ -66,7 +59,10 @@ fn search<K: Key + Copy + Owned>(
 
   claim if result.outcome is :found(orders) { wins(land, start, orders) }
   claim if start.has_won(land) { result.outcome is :found([]) }
+
+  // The last position that it explores can lead to four more.
   claim 1 <= result.seen <= max(limit, 0) + 4
+  claim if result.outcome is :gave_up { result.seen > limit }
 
   // If no two positions are taken for one, it misses no win.
   claim if is_exact and result.outcome is :found(orders) {
