@@ -74,14 +74,36 @@ pub fn advise(charted: Route, orders: [Direction], limit: Int = solver.most_posi
       solver.explore(charted.land, trucks, if is_between { min(limit, spare) } else { limit })
     spare -= effort.seen
     match effort.outcome {
-      :found(_) if undone > 0 => return if is_certain { :undo(undone) } else { :turn_back(undone) }
-      :found(rest) => return rest.first().map(way => Advice.head(way, rest.size)) else :unsure
+      :found(rest) if undone == 0 =>
+        return rest.first().map(way => Advice.head(way, rest.size)) else :unsure
+      :found(_) if is_certain => return :undo(undone)
+      :found(_) if is_between => return :turn_back(undone)
+      :found(win) => {
+        // The way back was cut short, so it may have passed over orders that begin this very win.
+        kept = shared_start(orders[..orders.size - 1], win)
+        proof trip.plays_on_from(charted.land, charted.start, win, kept)
+        return :turn_back(orders.size - kept)
+      }
       :gave_up => is_certain = false
       :hopeless => continue
     }
   }
 
   :unsure
+}
+
+// How many orders the two begin with alike.
+fn shared_start(one: [Direction], other: [Direction]) -> Int {
+  claim 0 <= result <= min(one.size, other.size) and one[..result] == other[..result]
+
+  var count = 0
+  while count < min(one.size, other.size) and one[count] == other[count] {
+    invariant 0 <= count <= min(one.size, other.size) and one[..count] == other[..count]
+
+    count += 1
+  }
+
+  count
 }
 
 // By all the searches so far.

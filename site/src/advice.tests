@@ -43,6 +43,13 @@ test "searches that each end within the limit still add up to the hint's" {
   expect advise(road, shuttle, limit: 8) == :turn_back(6)
 }
 
+test "at the hint's limit, the orders that began the scout's own win aren't undone" {
+  // The win is east and west. After east, the shuttle runs between the outpost and the square
+  // below.
+  lane = route_of("D~O\n##.", convoy_along([0; 5], [9; 5]))
+  expect advise(lane, orders_of("E S N S N S N"), limit: 4) == :turn_back(6)
+}
+
 test "a drive that leaves too much to search at every order is all undone, and hints then win" {
   set_time_limit(240s)
   haul = survey.route_for(time.Date { year: 2027, month: 7, day: 4 }, kind: :haul)

@@ -92,3 +92,12 @@ proof fn stays_won(land: Desert, start: Convoy, orders: [Direction], given: Int)
 
   if given < orders.size { stays_won(land, start, orders[..orders.size - 1], given) }
 }
+
+// Orders that are given in two goes lead to the same place, so the rest of a win still wins.
+pub proof fn plays_on_from(land: Desert, start: Convoy, orders: [Direction], given: Int) {
+  require 0 <= given <= orders.size
+  claim played(land, played(land, start, orders[..given]), orders[given..])
+    == played(land, start, orders)
+
+  if given < orders.size { plays_on_from(land, start, orders[..orders.size - 1], given) }
+}
