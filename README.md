@@ -65,7 +65,7 @@ Players rely on these too:
 
 ## Limits
 - **The scout gives up after 150,000 positions,** where a position is the trucks' squares, their fuel and whether the mail is delivered. A made route that isn't settled by then is too big to check. The limit is a count and not a time, so it's the same on every device. Reaching it took about a second in Chromium, on another thread. If the browser can't load that thread's script, the page waits for the search.
-- **A whole hint gets three such searches,** however long the drive. One is from where the trucks are, what's left of two goes on stepping back an order at a time, and the third is from the start. So a lost player may be sent further back than is needed, as far as where they left the win that the scout found from the start.
+- **A whole hint gets three such searches,** however long the drive. One is from where the trucks are, what's left of two goes on stepping back an order at a time, and the third is from the start. So a lost player may be sent further back than is needed, as far as where they left the win that the scout found from the start. The slowest that's known took just over four seconds in Chromium. Leaving the route calls the hint off, so it never holds up the next one.
 - **A long haul is worked out each time it's opened,** on another thread. In Chromium, those of 2028 typically took half a second, and the slowest took three. A slower device takes longer, and gets the same route.
 - **A restart or an undo can't be reversed after a reload.** Only the current orders are saved, so a slip on R is final once the page is reloaded, its address changes or another tab drives that route. A winning drive isn't kept either, only its count.
 - **Scores may not survive a crash or a damaged logbook.** They're one value in the browser's local storage. A killed browser can lose its last minute, and two tabs that save within milliseconds can lose one save. A logbook that's no longer JSON can't be read at all. Only the latest damaged one is set aside, if there's room, and the page never offers it back. If a save fails and another tab then saves, the first tab shows a notice, and saves nothing until it's reloaded. A best that's edited by hand is believed.

@@ -2,6 +2,7 @@
 import worker
 import ./advice { Advice, advise }
 import ./game
+import ./navigation
 
 pub var hint: Advice? = none
 pub live is_searching = look.running
@@ -26,4 +27,11 @@ task forget {
 
   look.stop()
   @hint = none
+}
+
+// On a device with one core, a survey or a verdict would have to wait for the search.
+task make_way {
+  run while navigation.screen != :play
+
+  look.stop()
 }

@@ -33,6 +33,17 @@ test "a hint that's overtaken by an order never shows" {
   expect tab.count(css(".hinted")) == 0
 }
 
+test "a hint that hasn't come is called off when its route is left" {
+  tab = open_tab("/?route=1")
+  tab.click("Hint")
+  tab.click("Routes")
+  expect radio_says(tab) == "Scout here. Having a look…"
+  tab.click(css(each(".daily", ".make a")))
+  tab.back()
+  wait(1s)
+  expect radio_says(tab).starts_with("Five trucks standing by.")
+}
+
 test "following the hints wins a route at par" {
   set_time_limit(120s)
   index = each(0..8)
