@@ -16,13 +16,17 @@ data Reading<T> { kept: T, is_whole: Bool }
 
 const entry_by_entry = json.Options { allow_duplicates: true, keep_deeper_raw: true }
 
+// Decoding skips names that it doesn't know, so it's trusted only if it gives the same text back.
 fn read_logbook(text: Str) -> Reading<Logbook> {
-  sound = json.decode_strict<Logbook>(text) catch _ { return salvage(text) }
-  Reading { kept: sound, is_whole: true }
+  if json.try_decode<Logbook>(text) is some(sound) and json.encode(sound) == text {
+    return Reading { kept: sound, is_whole: true }
+  }
+
+  read_each_entry(text)
 }
 
 // Each best and each drive is read by itself, so that damage to one costs no other.
-fn salvage(text: Str) -> Reading<Logbook> {
+fn read_each_entry(text: Str) -> Reading<Logbook> {
   unreadable = Reading { kept: Logbook {}, is_whole: false }
   doc = json.parse_with(text, entry_by_entry) catch _ { return unreadable }
   sections = doc.root().as_object() else return unreadable
@@ -53,7 +57,7 @@ fn read_section<T: Json + Copy + Owned>(
     }
 
     for member in members {
-      value = some(member.value.decode<T>()) catch _ { none }
+      value = json.try_decode<T>(member.value.json())
       entries[member.name] = if entries.has(member.name) { none } else { value }
     }
   }
