@@ -97,11 +97,7 @@ fn shared_start(one: [Direction], other: [Direction]) -> Int {
   claim 0 <= result <= min(one.size, other.size) and one[..result] == other[..result]
 
   var count = 0
-  while count < min(one.size, other.size) and one[count] == other[count] {
-    invariant 0 <= count <= min(one.size, other.size) and one[..count] == other[..count]
-
-    count += 1
-  }
+  while count < min(one.size, other.size) and one[count] == other[count] { count += 1 }
 
   count
 }

@@ -77,7 +77,6 @@ fn search<K: Key + Copy + Owned>(
   var seen = Set.of([identity(start)]), from = 0
   while from < visits.size {
     invariant from <= visits.size and is_on_track(land, start, visits, from)
-    invariant 1 <= visits.size <= max(limit, 0) + 4
     invariant every key in seen {
       any visit in visits { identity(visit.trucks) == key }
     }
@@ -90,7 +89,6 @@ fn search<K: Key + Copy + Owned>(
     proof if is_exact { no_win_is_nearer(land, start, visits, from) }
     for tried, way in Direction.all {
       invariant from < visits.size and is_on_track(land, start, visits, from)
-      invariant visits.size <= limit + tried
       invariant visits[from].path.size == depth and visits[from].trucks == here
       invariant every key in seen {
         any visit in visits { identity(visit.trucks) == key }
