@@ -60,18 +60,23 @@ Players rely on these too:
 10. A link opens exactly the map, trucks and fuel that were sent, for anyone.
 11. No route ever shows or changes another's score or drive. A made route's belong to its map, trucks and fuel, whatever its title, and are apart from those of the twelve, the days and the long hauls, even for an exact copy. A long haul's are apart from those of its date's run.
 12. A long haul can be won in exactly its par, and no fewer, and that par is at least 10. It's a legal route, and the scout always has advice on it.
-13. Damage to one saved best or drive never costs another, and never goes unmentioned.
+13. Damage to one saved best or drive never goes unmentioned, and never costs another, so long as the logbook is still JSON.
 14. Today's run opens the route for the player's own date at the moment that it's pressed.
 
 ## Limits
 - **The scout gives up after 150,000 positions,** where a position is the trucks' squares, their fuel and whether the mail is delivered. A made route that isn't settled by then is too big to check. The limit is a count and not a time, so it's the same on every device. Reaching it took about a second in Chromium, on another thread. If the browser can't load that thread's script, the page waits for the search.
 - **A whole hint gets three such searches,** however long the drive. One is from where the trucks are, what's left of two goes on stepping back an order at a time, and the third is from the start. So a lost player may be sent further back than is needed, as far as where they left the win that the scout found from the start. The slowest that's known took just over four seconds in Chromium. Leaving the route calls the hint off, so it never holds up the next one.
 - **A long haul is worked out each time it's opened,** on another thread. In Chromium, those of 2028 typically took half a second, and the slowest took three. A slower device takes longer, and gets the same route.
-- **A restart or an undo can't be reversed after a reload.** Only the current orders are saved, so a slip on R is final once the page is reloaded, its address changes or another tab drives that route. A winning drive isn't kept either, only its count.
-- **Scores may not survive a crash or a damaged logbook.** They're one value in the browser's local storage. A killed browser can lose its last minute, and two tabs that save within milliseconds can lose one save. A logbook that's no longer JSON can't be read at all. Only the latest damaged one is set aside, if there's room, and the page never offers it back. If a save fails and another tab then saves, the first tab shows a notice, and saves nothing until it's reloaded. A best that's edited by hand is believed.
-- **There's one draft,** which tabs share and a reload keeps. Its last 1,000 changes can be undone, but not after a reload, or once another tab has changed it.
-- **The draft and the list are each saved apart from the scores,** so damage to them costs none. A damaged draft gives way to blank gravel. An entry that's damaged is left out of the list, and a list that can't be read at all starts again, both with no notice. A par that's edited by hand shows in the list until its route is opened.
+- **A restart or an undo can't be reversed after a reload,** and R doesn't ask first. Only the current orders are saved, so a slip on R is final once the page is reloaded, its address changes or another tab drives that route. A winning drive isn't kept either, only its count.
+- **Scores may not survive a crash or a damaged logbook.** They're one value in the browser's local storage. A killed browser can lose its last minute, and two tabs that save within milliseconds can lose one save, even a win. A logbook that's no longer JSON can't be read at all. Only the latest damaged one is set aside, if there's room, and the page never offers it back. If a save fails and another tab then saves, the first tab shows a notice, and saves nothing until it's reloaded, so it can show a win's stars and not keep them. A best that's edited by hand is believed.
+- **There's one draft,** which tabs share and a reload keeps. Its last 1,000 changes can be undone, but not after a reload, or once another tab has changed it. Replacing it doesn't ask first, so a slip on "From blank gravel" and a reload lose it for good.
+- **The draft and the list are each saved apart from the scores,** so damage to them costs none. A damaged draft gives way to blank gravel with no notice, and the next change saves over it. If its map or trucks were damaged, no copy is kept. An entry that's damaged is left out of the list, and a list that can't be read at all starts again, both with no notice. A par that's edited by hand shows in the list until its route is opened.
 - **The list has no limit,** but a long one slows Routes. It took under a second to open with 50 of the largest maps, and over two with 300.
+- **A removal is final once Routes is closed,** or the page is reloaded. Only the route's link brings it back then.
+- **The letter keys go by the letter that's typed,** so Z, Y, R and H do nothing on a layout such as Russian. The buttons do the same jobs, and Ctrl+Z works in the workshop.
+- **Forced colors (high contrast) aren't catered for.** The workshop's fuel menus show "1." for 16 cans, and in the light scheme the open route's name in Routes is nearly white on white.
+- **A stroke goes on painting if the page never hears the mouse button lift,** as might happen after a context menu. Undo takes it back.
+- **The radio doesn't tell of every halt.** It can leave out a truck that couldn't pay for sand, if another then runs dry in front of it.
 
 ## What's proved
 These hold for any map, any fuel and any orders. They all have the same two gaps:
@@ -104,7 +109,7 @@ These hold for any map, any fuel and any orders. They all have the same two gaps
 - If the scout names an order, that begins a shortest win, of the length that it gives.
 - If it says that you can't finish, you can't, and it names the fewest orders to undo for there to be a win.
 - If it can't see that far, there's a win after undoing as many as it says, though fewer might do. It says this only after seeing more positions than one search may.
-- However long the drive, a hint's searches see at most 450,012 positions between them. How long those take is only measured.
+- However long the drive, a hint's searches see at most 450,012 positions between them, by the solver's own count. How long those take is only measured.
 - Whenever one full search finds a win from where the trucks are, the scout names its first order.
 - Until you've won, it always has one of those three answers on a day's run, a long haul or a made route. For the twelve routes, that's only tested.
 
