@@ -39,7 +39,7 @@ fn Shelf.remove(edit self, id: Str) { @entries.retain(entry => entry.route()?.id
 // An entry that can't be read costs only itself.
 fn readable_part(text: Str) -> Shelf? {
   if json.try_decode<Shelf>(text) is some(sound) { return sound }
-  doc = json.parse(text) catch _ { return none }
+  doc = json.parse_with(text, json.Options { allow_duplicates: true }) catch _ { return none }
   items = try doc.at("entries").as_list()
   Shelf { entries: items.list().filter_map(item => json.try_decode<Entry>(item.json())) }
 }

@@ -229,7 +229,7 @@ test "an undo leaves a route as it is if another tab has opened it again, even u
 test "an entry that can't be read costs the list no other route" {
   set_time_limit(120s)
   sent = `{"map": "gggo-gsrg-dggg", "title": "Salt", "trucks": "A1.4-B1.4-C1.4-A2.4-D3.4"}`
-  bad = each("7", `{"par": 5}`, `{"sent": ` + sent + `, "par": "five"}`)
+  bad = each("7", `{"par": 5}`, `{"par": 5, "par": 5}`, `{"sent": ` + sent + `, "par": "five"}`)
   saved = `{"entries": [` + bad + `, {"sent": ` + sent + `, "par": 5}]}`
   tab = open_blank_tab()
   tab.store(:local, "made-routes", saved)
