@@ -191,6 +191,12 @@ test "on a phone held sideways, the workshop's map stays in view while a swipe f
   tab.finger_up()
   expect is_in_view(tab, ".canvas, .readout", window)
   expect drafted is not none and tab.stored(:local, "draft") == drafted
+
+  // The page has been scrolled, and the route still opens with its arrows in view.
+  wait(1s)
+  tab.tap("Drive it")
+  wait(1s)
+  expect is_in_view(tab, ".board, .order", window)
 }
 
 // The corners of each range of sideways windows that the styles treat alike.
