@@ -242,3 +242,20 @@ test "in any sideways window, a map of any shape is all in view, to drive or to 
 
   expect (hidden_in_play, hidden_in_workshop) == ([], [])
 }
+
+test "each layout gives the map its size, which is the same to drive as to paint" {
+  set_time_limit(120s)
+  tab = open_tab(each("/?route=1", "/?workshop"))
+  for (window, width, height) in [
+    (Window { width: 1280, height: 800 }, 774.0, 575.0),
+    (Window { width: 844, height: 390 }, 503.0, 374.0),
+    (Window { width: 568, height: 320 }, 258.0, 192.0),
+    (Window { width: 559, height: 320 }, 539.0, 401.0),
+    (Window { width: 360, height: 740 }, 340.0, 253.0),
+    (Window { width: 800, height: 1100 }, 600.0, 446.0),
+  ] {
+    tab.resize(window.width, window.height)
+    map = tab.bounding_box(css(".mat"))
+    expect (map.width - width).abs() <= 1.0 and (map.height - height).abs() <= 1.0
+  }
+}

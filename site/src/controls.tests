@@ -1,5 +1,5 @@
 import test_tabs { open_tab, wait }
-import ./driving { drive, orders_shown, squares, tanks }
+import ./driving { drive, open_link, orders_shown, squares, tanks }
 
 with test_tabs
 
@@ -53,4 +53,17 @@ test "the keys still work when the button that has the focus is disabled" {
   tab.press("down")
   wait(2s)
   expect squares(tab) == "C2 E5 A2 B5 A2"
+}
+
+test "an arrow key that's held gives one order" {
+  tab = open_link("/?map=dmo-rrr-rrr&trucks=A1.4-A1.4-A1.4-A1.4-A1.4")
+  tab.key_down("right")
+  for _ in 0..3 {
+    wait(1s)
+    tab.key_repeat("right")
+  }
+
+  tab.key_up("right")
+  wait(1s)
+  expect orders_shown(tab) == "→" and squares(tab) == "B1 B1 B1 B1 B1" and tanks(tab) == "3 3 3 3 3"
 }

@@ -159,3 +159,26 @@ test "the page answers while a long haul is surveyed, and one that's left opens 
   wait(2s)
   expect heading(tab) == "3. Soft Going"
 }
+
+test "of two things that an address names, a link comes first, then the workshop, a run and a haul" {
+  set_time_limit(120s)
+  (address, opened) = each<(Text, Text)>(
+    ("/?route=3&day=2027-01-08", "The run of 2027-01-08"),
+    ("/?route=3&haul=2027-03-05", "3. Soft Going"),  // It's a Friday.
+    ("/?haul=2027-03-06&day=2027-03-06", "The run of 2027-03-06"),
+    ("/?day=2027-01-08&workshop", "Workshop"),
+    (driving.small_link.replace("?", "?workshop&"), "A homemade route"),
+  )
+  expect driving.open_link(address).texts(css("main h2")) == [opened]
+}
+
+test "once all twelve are won, an address that names no route opens the first" {
+  bests = campaign.routes[..10].map(charted => "\"{charted.id}\": {charted.par}")
+    + [`"dead-reckoning": 16`, `"the-last-post": 19`]
+  tab = open_blank_tab()
+  tab.store(:local, "logbook", `{"best": {` + bests.join(", ") + "}}")
+  tab.visit("/")
+  expect tab.address() == "/?route=1"
+  tab.click("Routes")
+  expect tab.is_visible("33 of 36 stars")
+}

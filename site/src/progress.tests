@@ -275,3 +275,24 @@ test "a damaged logbook is still set aside if storage was full when it was found
   expect orders_shown(tab) == "→↓" and total(tab) == "6 of 36 stars"
   expect tab.stored(:local, "logbook.unread") == one_bad_drive
 }
+
+test "a section that's written twice is read as one, so only an id that's in both is lost" {
+  (extra, is_damaged) = each(("", false), (`, "soft-going": 5`, true))
+  tab = open_with(
+    `{"best": {"radio-check": 3` + extra + `}, "best": {"flagged-down": 4` + extra + "}}"
+  )
+  expect total(tab) == "6 of 36 stars" and tab.is_visible(notice) == is_damaged
+  tab.click("Routes")
+  expect tab.texts(css(".score small"))[..3] == ["Par 3 · best 3", "Par 4 · best 4", "Par 5"]
+}
+
+test "a notice that's dismissed stays away, until the same damage is done again" {
+  tab = open_with("not JSON")
+  expect tab.is_visible(notice)
+  tab.click(css("[data-kind=warning] button"))
+  wait(1s)
+  always(() => not tab.is_visible(notice), () => drive(tab, "E"))
+  expect orders_shown(tab) == "→"
+  tab.store(:local, "logbook", "not JSON")
+  expect tab.is_visible(notice) and orders_shown(tab) == ""
+}

@@ -1,6 +1,6 @@
 import test_tabs { css, open_tab, wait }
 import ./campaign
-import ./driving { drive, radio_says }
+import ./driving { drive, open_link, radio_says }
 
 with test_tabs
 
@@ -106,4 +106,34 @@ test "the scout helps after a first order that leaves too much to search" {
   tab.press("h")
   wait(1s)
   expect radio_says(tab).contains("Undo 1 order")
+}
+
+test "a scout that can't see that far sends the player back only to the nearest win that it sees" {
+  set_time_limit(240s)
+  tab = open_link("/?haul=2027-07-04")
+  drive(tab, "SES")
+  tab.press("h")
+  wait(1s)
+  expect radio_says(tab) == "Scout here. I can't see that far. Undo 2 orders, and I know a way."
+  for key in ["z", "z", "h"] { tab.press(key) }
+  wait(1s)
+  expect radio_says(tab) == "Scout here. Head north. You can finish in 10 orders from here."
+}
+
+test "the scout names the last order, and has nothing to say once the route is won" {
+  tab = open_link("/?map=dmo-rrr-rrr&trucks=A1.4-A1.4-A1.4-A1.4-A1.4")
+  drive(tab, "EEW")
+  tab.press("h")
+  wait(1s)
+  expect radio_says(tab) == "Scout here. Head west, and you're home."
+  drive(tab, "W")
+  expect tab.is_visible("The mail got through")
+  tab.press("escape")
+  always(
+    () => radio_says(tab) == "All five home. Put the kettle on.",
+    () => {
+      tab.press("h")
+      wait(1s)
+    },
+  )
 }

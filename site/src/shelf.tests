@@ -237,3 +237,19 @@ test "an entry that can't be read costs the list no other route" {
   expect listed(tab) == ["A homemade route: Par 4", "Salt: Par 5"]
   expect tab.stored(:local, "made-routes.replaced") == saved
 }
+
+test "a route that's removed while it's open can still be won, and a reload lists it again" {
+  set_time_limit(120s)
+  tab = open_link("{small_link}&title=Salt")
+  drive(tab, "N")
+  tab.click("Routes")
+  tab.click("Remove Salt")
+  tab.click("Close")
+  drive(tab, "WEWS")
+  tab.click("More routes")
+  expect tab.count(css(".yours li")) == 0
+  expect tab.is_visible("Routes that you make or are sent go here, once you open them.")
+  tab.reload()
+  wait(1s)
+  expect listed(tab) == ["Salt: Par 5 · best 5"]
+}
