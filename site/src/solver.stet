@@ -9,6 +9,11 @@ part solver_proof
 // The survey drops drafts that need more, so another limit would change some dates' maps.
 pub const most_positions = 150_000
 
+// A search checks its limit between positions, and the last one can lead to a new one each way.
+pub const overrun = 4
+
+pub spec fn most_seen(limit: Int) -> Int { max(limit, 0) + overrun }
+
 pub type Search = found(List<Direction>) | hopeless | gave_up
 
 // What a search came to, and how many positions it saw on the way.
@@ -60,8 +65,7 @@ fn search<K: Key + Copy + Owned>(
   claim if result.outcome is :found(orders) { wins(land, start, orders) }
   claim if start.has_won(land) { result.outcome is :found([]) }
 
-  // The last position that it explores can lead to four more.
-  claim 1 <= result.seen <= max(limit, 0) + 4
+  claim 1 <= result.seen <= most_seen(limit)
   claim if result.outcome is :gave_up { result.seen > limit }
 
   // If no two positions are taken for one, it misses no win.
