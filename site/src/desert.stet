@@ -40,9 +40,6 @@ pub table Ground | symbol: Char | letter: Ascii | cost: Int | has_marker: Bool {
   outpost        | 'O'          | 'o'           | 1         | true
 }
 
-claim Ground.sand.cost > Ground.gravel.cost
-claim every ground: Ground { ground == :ridge or ground.cost >= 1 }
-
 claim every ground: Ground {
   ground == :ridge or ground.cost == (if ground == :sand { 2 } else { 1 })
 }
