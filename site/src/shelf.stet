@@ -5,6 +5,7 @@ import storage
 import ./homemade
 import ./link { Link }
 import ./route { Route }
+import ./salvage
 
 // The par is only for the list to show. Opening the route works it out again.
 data Entry { sent: Link, par: Int }
@@ -36,15 +37,14 @@ fn Shelf.routes(self) -> List<Route> {
 
 fn Shelf.remove(edit self, id: Str) { @entries.retain(entry => entry.route()?.id != id) }
 
-// An entry that can't be read costs only itself.
-fn readable_part(text: Str) -> Shelf? {
+// An entry that can't be read costs only itself. Unlike the logbook's, it goes with no notice, and
+// salvage.stet says why.
+fn read_shelf(text: Str) -> Shelf? {
   if json.try_decode<Shelf>(text) is some(sound) { return sound }
-  doc = json.parse_with(text, json.Options { allow_duplicates: true }) catch _ { return none }
-  items = try doc.at("entries").as_list()
-  Shelf { entries: items.list().filter_map(item => json.try_decode<Entry>(item.json())) }
+  Shelf { entries: try salvage.read_list<Entry>(text, "entries") }
 }
 
-live shelf = storage.slot("made-routes", Shelf {}, from_text: readable_part)
+live shelf = storage.slot("made-routes", Shelf {}, from_text: read_shelf)
 
 pub fn put_first(charted: Route) {
   @shelf.change(it => {
