@@ -60,7 +60,7 @@ view SoundSwitch() {
 }
 
 view Play(is_covered: Bool, on.browse) {
-  <main>
+  <main class="play">
     <Briefing/>
     <Goals/>
     <div class="field"><Board/></div>

@@ -1,7 +1,3 @@
-.goals { grid-area: goals; align-self: center; display: flex; flex-direction: column; gap: 2px 14px; margin: 0; padding: 0; list-style: none }
+.goals { display: flex; flex-direction: column; gap: 2px 14px; margin: 0; padding: 0; list-style: none }
 li { display: flex; align-items: center; gap: 7px; margin: 0; font-weight: 600 }
 .done { color: var(--good) }
-
-@media (max-width: 860px), (max-height: 560px) {
-  .goals { flex-flow: row wrap; justify-content: space-between; font-size: 12px }
-}

@@ -1,3 +1,4 @@
+/* layout.css depends on this radio's height, and draws it tighter in a small window. */
 .radio {
   position: relative;
   display: grid;
@@ -86,11 +87,3 @@
 }
 
 .on-air { color: var(--amber) }
-
-@media (max-width: 860px), (max-height: 560px) {
-  .radio::before, .radio::after { content: none }
-  .radio { gap: 8px; padding: 10px 10px 14px }
-  .display { gap: 4px; padding-block: 6px; font-size: 12px }
-  .chatter { height: 3lh }
-  .keypad { grid-template-rows: repeat(3, 42px); gap: 6px }
-}

@@ -8,7 +8,7 @@ import ./report { Report }
 import ./tools { Garage, Grounds }
 
 pub view Workshop() {
-  <main>
+  <main class="workshop">
     <div class="intro">
       <h2>"Workshop"</h2>
       <p>
