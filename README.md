@@ -129,8 +129,8 @@ These hold for any map, any fuel and any orders. They all have the same two gaps
 - Each of the twelve pars is checked against the proved solver. The solver is also compared with trying every list of orders on small maps.
 - Tests pin the id, map, trucks and par of the twelve routes and of every day of 2027. They also pin the map, trucks and par of a leap day and of the first and last dates, and read a logbook in today's format. One day's trucks, depot and par are read back from the page.
 - Tests pin every long haul of 2027 and 2028, and those of the first and last weekends. Page tests open one from Routes, win it by hints, reload it, send it to a friend on a Monday and copy it into the workshop. They check that it keeps its score and drive apart from its date's run, and that Routes leads to one on every weekend of 2028. Today's run is pressed at generated moments around midnight, in three time zones.
-- No weekend is known to have no long haul. In a single run over the years 2027 to 2126, none needed more than 1,056 of its 2,000 drafts, no two had the same map, and pars ran from 10 to 16. About two in three are 10.
-- No day is known to have no route. In a single run over the years 2027 to 2126, none needed more than 200 of its 2,000 drafts. A test reaches that notice by allowing the survey a single draft.
+- No weekend is known to have no long haul. In a single run over the years 2027 to 2126, none needed more than 1,056 of its 2,000 candidates, no two had the same map, and pars ran from 10 to 16. About two in three are 10.
+- No day is known to have no route. In a single run over the years 2027 to 2126, none needed more than 200 of its 2,000 candidates. A test reaches that notice by allowing the survey a single candidate.
 - In page tests, two `tested claim`s in game.stet check after every event that the page counts just the orders that the trip does, and that the picture comes to rest on the trip's position. Generated sessions of orders, undos, redos, restarts and reloads are compared with a plain model of the history, in one tab and across three.
 - Page tests read back the trucks, the tanks, the ledger, the preview, the radio's words and the scores. They also cover the keys, drags with a mouse or a finger, interrupted drives and drags, reloads, damaged saves, full storage, a tab that has slept, one dialog at a time and today's date in two time zones.
 - Generated logbooks have any of their bests and drives damaged, and reach the page as it loads, from another tab or while it sleeps. Every sound entry has to outlast the next save, with the notice and the copy just when something was lost.

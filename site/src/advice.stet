@@ -48,13 +48,13 @@ pub fn advise(charted: Route, orders: [Direction], limit: Int = solver.most_posi
   claim positions_seen() <= searches_per_hint * most_seen(limit)
 
   // That never keeps it from naming an order, and it doesn't give up before a search's worth.
-  claim if solver.solve(charted.land, Trip(charted, orders).trucks, limit: limit) is :found(rest) {
+  claim if solver.solve(charted.land, Trip(charted.land, charted.start, orders).trucks, limit: limit) is :found(rest) {
     rest.is_empty() or result == :head(rest[0], rest.size)
   }
 
   claim if result is :maybe_lost(_) { positions_seen() > limit }
 
-  ahead = solver.explore(charted.land, Trip(charted, orders).trucks, limit)
+  ahead = solver.explore(charted.land, Trip(charted.land, charted.start, orders).trucks, limit)
   if ahead.outcome is :found(rest) {
     return rest.first().map(way => Advice.head(way, rest.size)) else :already_won
   }
@@ -93,7 +93,7 @@ fn step_back(charted: Route, orders: [Direction], limit: Int, budget: Int) -> Re
     invariant is_certain or positions_seen() > min(limit, budget)
 
     if spare <= 0 { return Retreat { undo: none, is_certain: false } }
-    trucks = Trip(charted, orders[..orders.size - undone]).trucks
+    trucks = Trip(charted.land, charted.start, orders[..orders.size - undone]).trucks
     effort = solver.explore(charted.land, trucks, min(limit, spare))
     spare -= effort.seen
     if effort.outcome is :found(_) { return Retreat { undo: undone, is_certain } }

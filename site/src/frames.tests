@@ -3,7 +3,7 @@ import ./trip { Trip }
 
 test "a drive is shown a square at a time, and then the fuel changes hands" {
   road = route_of("....#.", convoy_along([0, 3, 5, 5, 5], [0, 9, 1, 1, 1]))
-  frames = film(road.start, Trip(road, [:west]).legs)
+  frames = film(road.start, Trip(road.land, road.start, [:west]).legs)
   expect frames.map(frame => columns_of(frame.trucks)[1]) == [3, 2, 1, 1]
   expect frames.map(frame => frame.trucks.tanks[1]) == [9, 8, 7, 3]
   expect frames.map(frame => frame.gains[0]) == [0, 0, 0, 4]

@@ -24,7 +24,7 @@ pub var refused: Direction? = none
 // The order that the player is weighing up.
 pub var aim: Direction? = none
 
-pub live trip = Trip(@route, @orders)
+pub live trip = Trip(@route.land, @route.start, @orders)
 pub live film = frames.film(@route.start, @trip.legs)
 pub live frame = @film[@playhead]
 pub live is_rolling = @playhead < @film.size - 1
@@ -69,7 +69,7 @@ pub fn open(charted: Route) {
   @route = charted
   @orders = []
   @history.clear()
-  for way in Trip(charted, progress.unfinished(charted)).orders() {
+  for way in Trip(charted.land, charted.start, progress.unfinished(charted)).orders() {
     @history.change(edit @orders, it => it.push(way))
   }
 

@@ -20,7 +20,7 @@ fn Session.change_to(edit self, given: List<Direction>) {
 
 // What the browser keeps. A drive that has won is over.
 fn Session.kept(self, charted: Route) -> List<Direction> {
-  if Trip(charted, @given()).trucks.has_won(charted.land) { [] } else { @given() }
+  if Trip(charted.land, charted.start, @given()).trucks.has_won(charted.land) { [] } else { @given() }
 }
 
 fn resumed(kept: [Direction]) -> Session {
@@ -37,7 +37,7 @@ fn Session.press(edit self, charted: Route, press: Press) {
     :y => @at = min(@at + 1, @versions.size - 1)
     :r => @change_to([])
     :reload => self = resumed(@kept(charted))
-    else => @change_to(Trip(charted, @given() + [Direction.all[Int(press)]]).orders())
+    else => @change_to(Trip(charted.land, charted.start, @given() + [Direction.all[Int(press)]]).orders())
   }
 }
 
@@ -56,7 +56,7 @@ test "whatever is pressed while the trucks roll, the page ends up showing what t
     }
 
     wait(4s)
-    trucks = Trip(charted, session.given()).trucks
+    trucks = Trip(charted.land, charted.start, session.given()).trucks
     expect orders_shown(tab) == session.arrows()
     expect tab.texts(css(".tank .place")) == trucks.places.map(place => place.name())
     expect tanks(tab) == trucks.tanks.map(cans => "{cans}").join(" ")

@@ -13,15 +13,15 @@ import ./route { Route }
 import ./shelf
 import ./survey { Kind }
 
-// How many drafts a day's route may take. No day is known to run out, so a test allows fewer.
+// How many candidates a day's route may take. No day is known to run out, so a test allows fewer.
 pub port SurveyBudget {
-  drafts() -> Int
+  candidates() -> Int
 }
 
 pub data FullBudget {}
 
 pub FullBudget is SurveyBudget {
-  fn drafts(self) -> Int { survey.most_drafts }
+  fn candidates(self) -> Int { survey.most_candidates }
 }
 
 // A survey makes a day's route or checks a link's, which takes a moment.
@@ -93,9 +93,9 @@ fn open_link(sent: Link) {
 
 fn open_day(day: time.Date, kind: Kind) {
   @screen = :survey
-  drafts = SurveyBudget.drafts()
-  surveyed = await worker.run(() => survey.route_for(day, kind: kind, drafts: drafts))
-    else survey.route_for(day, kind: kind, drafts: drafts)
+  candidates = SurveyBudget.candidates()
+  surveyed = await worker.run(() => survey.route_for(day, kind: kind, candidates: candidates))
+    else survey.route_for(day, kind: kind, candidates: candidates)
   @screen = :play
   if surveyed is some(charted) {
     game.open(charted)

@@ -71,16 +71,16 @@ test "a day's address opens the map that it always has, with the score that was 
   expect tab.count(css(".briefing .earned")) == 2
 }
 
-type OneDraft {}
+type OneCandidate {}
 
-OneDraft is SurveyBudget {
-  fn drafts(self) -> Int { 1 }
+OneCandidate is SurveyBudget {
+  fn candidates(self) -> Int { 1 }
 }
 
 const sandstorm = "A sandstorm has closed that day's route."
 
 test "a day with no route says so, and opens the first route that isn't won"
-    with SurveyBudget = OneDraft {} {
+    with SurveyBudget = OneCandidate {} {
   tab = open_tab("/")
   drive(tab, "ESW")
   tab.visit("/?day=2027-01-08")
@@ -145,7 +145,7 @@ test "only a Saturday or a Sunday has a long haul" {
 }
 
 test "a weekend with no long haul gets the same notice as a day with no route"
-    with SurveyBudget = OneDraft {} {
+    with SurveyBudget = OneCandidate {} {
   tab = driving.open_link("/?haul=2027-03-06")
   expect tab.is_visible(sandstorm) and heading(tab) == "1. Radio Check"
 }

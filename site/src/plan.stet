@@ -1,4 +1,4 @@
-// A made route's map, trucks and fuel, and what makes them legal.
+// A route's map, trucks and fuel before it has a par, and what makes them legal.
 import ./convoy { Convoy }
 import ./desert { Desert, Ground, Square }
 import ./route { Route }
@@ -8,7 +8,7 @@ pub const shortest_side = 3
 pub const longest_side = 10
 pub const fullest_tank = 24
 
-// It may be illegal, as a draft usually is.
+// It may be illegal, as a player's draft usually is.
 pub data Plan { land: Desert, places: Places, tanks: Tanks }
 
 // The route as it starts.

@@ -6,7 +6,7 @@ import ./trip { can_be_won, played, takes_at_least, wins }
 
 part solver_proof
 
-// The survey drops drafts that need more, so another limit would change some dates' maps.
+// The survey drops candidates that need more, so another limit would change some dates' maps.
 pub const most_positions = 150_000
 
 // A search checks its limit between positions, and the last one can lead to a new one each way.

@@ -16,8 +16,9 @@ const width = 8
 const height = 6
 
 // A kind's name is in its ids and its row is in its seeds. Ground is counted in patches.
-// A day's tanks begin uneven, so that some trucks need the others. Few such drafts last ten orders,
-// so a long haul's begin full, and it has less sand to burn them and more ridges to turn at.
+// A day's tanks begin uneven, so that some trucks need the others. Few such candidates last ten
+// orders, so a long haul's begin full, and it has less sand to burn them and more ridges to turn
+// at.
 pub table Kind | title: Str | least_par: Int | sand: Int | ridges: Int | markers: Int
     | issue: Tanks {
   day  | "The run"       | 7  | 3 | 6  | 2 | [24, 24, 24, 16, 7]
@@ -33,13 +34,13 @@ const saturday = 6
 
 const spare_cans = 14
 
-pub const most_drafts = 2000
+pub const most_candidates = 2000
 
-// A draft that takes a longer search than this is dropped, so that the page isn't kept waiting.
+// A candidate that takes a longer search than this is dropped, so that the page isn't kept waiting.
 const search_limit = 600
 
-// It's none if no draft was good enough.
-pub fn route_for(day: time.Date, kind: Kind = :day, drafts: Int = most_drafts) -> Route? {
+// It's none if no candidate was good enough.
+pub fn route_for(day: time.Date, kind: Kind = :day, candidates: Int = most_candidates) -> Route? {
   claim if result is some(charted) {
     is_true_par(charted.land, charted.start, charted.par) and charted.par >= 7
   }
@@ -60,32 +61,41 @@ pub fn route_for(day: time.Date, kind: Kind = :day, drafts: Int = most_drafts) -
   claim if result is some(charted) { solver.solve(charted.land, charted.start) is :found(_) }
 
   var rng = random.stream(day.year * 10_000 + day.month * 100 + day.day, Int(kind))
-  for _ in 0..drafts {
-    if vetted(draft(edit rng, day, kind), kind.least_par, edit rng) is some(charted) {
-      return charted
+  for _ in 0..candidates {
+    if vetted(candidate(edit rng, kind), kind.least_par, edit rng) is some((plan, par)) {
+      return Route {
+        id: "{kind.name}-{day}",
+        title: "{kind.title} of {day}",
+        briefing: "The dunes shift every night. Everyone gets the same map for the day, "
+          + "so send this page's address to a friend and compare.",
+        land: plan.land,
+        start: plan.start(),
+        par,
+      }
     }
   }
 
   none
 }
 
-// Gives a draft its fuel and its par. It's none if no win is found, or if winning is too easy.
-fn vetted(drafted: Route, least_par: Int, edit rng: Rng) -> Route? {
-  if is_walled_off(drafted) { return none }
-  solution = try solver.sketch(drafted.land, drafted.start, search_limit)
+// Rations a candidate's fuel, and finds its par. It's none if no win is found, or if winning is too
+// easy.
+fn vetted(plan: Plan, least_par: Int, edit rng: Rng) -> (Plan, Int)? {
+  if is_walled_off(plan) { return none }
+  solution = try solver.sketch(plan.land, plan.start(), search_limit)
   if solution.size < least_par { return none }
 
   // The sketch may have missed a shorter win, and less fuel can open one, so par is found last.
-  lean = Plan.of(rationed(drafted, solution, edit rng))
+  lean = rationed(plan, solution, edit rng)
   :par(par) = judge(lean) else return none
   if par < least_par { return none }
-  Route { ..drafted, land: lean.land, start: lean.start(), par }
+  (lean, par)
 }
 
-// Whether ridges keep a truck or the outpost from the depot. No orders can win such a draft, and
-// this is far quicker than a search.
-fn is_walled_off(drafted: Route) -> Bool {
-  land = drafted.land
+// Whether ridges keep a truck or the outpost from the depot. No orders can win such a candidate,
+// and this is far quicker than a search.
+fn is_walled_off(plan: Plan) -> Bool {
+  land = plan.land
   var reached = land.squares_of(:depot), from = 0
   while from < reached.size {
     for way in Direction.all {
@@ -96,11 +106,12 @@ fn is_walled_off(drafted: Route) -> Bool {
     from += 1
   }
 
-  drafted.start.places.any(place => not reached.has(place))
+  plan.places.any(place => not reached.has(place))
     or land.squares_of(:outpost).any(outpost => not reached.has(outpost))
 }
 
-fn draft(edit rng: Rng, day: time.Date, kind: Kind) -> Route {
+// A random map with its trucks and their fuel, which may be no good.
+fn candidate(edit rng: Rng, kind: Kind) -> Plan {
   var land = Desert { rows: List.filled(height, List.filled(width, Ground.gravel)) }
   for _ in 0..kind.sand { scatter(edit land, edit rng, :sand, 6) }
   for _ in 0..kind.ridges { scatter(edit land, edit rng, :ridge, 2) }
@@ -110,15 +121,7 @@ fn draft(edit rng: Rng, day: time.Date, kind: Kind) -> Route {
   land.rows[depot.y][depot.x] = :depot
   land.rows[height - 1 - depot.y][width - 1 - depot.x] = :outpost
 
-  Route {
-    id: "{kind.name}-{day}",
-    title: "{kind.title} of {day}",
-    briefing: "The dunes shift every night. Everyone gets the same map for the day, "
-      + "so send this page's address to a friend and compare.",
-    start: muster(land, kind.issue, edit rng),
-    land,
-    par: 0,
-  }
+  muster(land, kind.issue, edit rng)
 }
 
 // Lays a patch of ground along a short random walk.
@@ -131,25 +134,24 @@ fn scatter(edit land: Desert, edit rng: Rng, ground: Ground, steps: Int) {
   }
 }
 
-fn muster(land: Desert, take tanks: Tanks, edit rng: Rng) -> Convoy {
+fn muster(take land: Desert, take tanks: Tanks, edit rng: Rng) -> Plan {
   var places = [Square { x: 0, y: 0 }; truck_count]
   for truck, place in rng.sample(land.squares_of(:gravel), truck_count) { places[truck] = place }
   rng.shuffle(edit tanks)
-  Convoy(places, tanks)
+  Plan { land, places, tanks }
 }
 
 // Drains one truck after another, for as long as the solution still wins with cans to spare.
-fn rationed(take charted: Route, solution: [Direction], edit rng: Rng) -> Route {
+fn rationed(take plan: Plan, solution: [Direction], edit rng: Rng) -> Plan {
   for truck in rng.sample(convoy.all_trucks, truck_count) {
-    while charted.start.tanks[truck] > 0 {
-      var tanks = copy charted.start.tanks
-      tanks[truck] -= 1
-      leaner = Route { ..charted, start: Convoy(charted.start.places, tanks) }
-      end = Trip(leaner, solution).trucks
-      if not end.has_won(leaner.land) or end.tanks.sum() < spare_cans { break }
-      charted = leaner
+    while plan.tanks[truck] > 0 {
+      var leaner = copy plan.tanks
+      leaner[truck] -= 1
+      end = Trip(plan.land, Convoy(plan.places, leaner), solution).trucks
+      if not end.has_won(plan.land) or end.tanks.sum() < spare_cans { break }
+      plan.tanks = leaner
     }
   }
 
-  charted
+  plan
 }

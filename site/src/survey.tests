@@ -1,4 +1,4 @@
-import ./fixtures { convoy_along, fingerprint, picture_of, route_of }
+import ./fixtures { fingerprint, picture_of, plan_of }
 
 fn day_of_2027(offset: Int) -> time.Date {
   time.Date.parse("2027-01-01")?.plus_days(offset) else panic("it's a real day")
@@ -11,7 +11,7 @@ test "each day of a year has a route that can be won at its par, and never chang
     charted = route_for(day_of_2027(offset)) else panic("a day has no route")
     :found(orders) = solver.solve(charted.land, charted.start) else panic("it can't be won")
     expect orders.size == charted.par and charted.par >= 7
-    expect Trip(charted, orders).trucks.has_won(charted.land)
+    expect Trip(charted.land, charted.start, orders).trucks.has_won(charted.land)
     pictures.push("{charted.id}\n{picture_of(charted)}")
   }
 
@@ -62,7 +62,7 @@ test "each Saturday and Sunday of a year has its own long haul, which never chan
     charted = route_for(day, kind: :haul) else panic("a weekend has no long haul")
     :found(orders) = solver.solve(charted.land, charted.start) else panic("it can't be won")
     expect orders.size == charted.par and charted.par >= 10
-    expect Trip(charted, orders).trucks.has_won(charted.land)
+    expect Trip(charted.land, charted.start, orders).trucks.has_won(charted.land)
     expect Plan.of(charted).flaws() == [] and not maps.has(charted.land)
     maps.add(charted.land)
     pictures.push("{charted.id}\n{picture_of(charted)}")
@@ -92,9 +92,9 @@ test "the first and last weekends that an address can name keep their long hauls
   expect fingerprint(picture_of(route_on("9999-12-26", kind: :haul))) == "dd698ef05e52"
 }
 
-test "a draft is walled off only if a truck or the outpost has no way round to the depot" {
-  trucks = convoy_along([0, 0, 0, 0, 2], [9; 5])
-  expect not is_walled_off(route_of(".#.O\nD~!#", trucks))
-  expect is_walled_off(route_of(".#.#\nDO#.", trucks))
-  expect is_walled_off(route_of("...#\nD.#O", trucks))
+test "a candidate is walled off only if a truck or the outpost has no way round to the depot" {
+  trucks = "A1:9 A1:9 A1:9 A1:9 C1:9"
+  expect not is_walled_off(plan_of(".#.O\nD~!#", trucks))
+  expect is_walled_off(plan_of(".#.#\nDO#.", trucks))
+  expect is_walled_off(plan_of("...#\nD.#O", trucks))
 }

@@ -2,7 +2,6 @@
 import ./convoy { Convoy }
 import ./desert { Desert, Direction }
 import ./leg { Leg }
-import ./route { Route }
 
 pub type Trip { pub readonly legs: List<Leg>, pub readonly trucks: Convoy }
 
@@ -49,32 +48,32 @@ spec fn are_legs_from(land: Desert, start: Convoy, legs: [Leg]) -> Bool {
 }
 
 // An order that does nothing isn't counted, and nor is one that comes after the win.
-pub fn Trip.new(route: Route, orders: [Direction]) -> Trip {
-  claim result.trucks.tanks.sum() + result.trucks.burned == route.start.issued
+pub fn Trip.new(land: Desert, start: Convoy, orders: [Direction]) -> Trip {
+  claim result.trucks.tanks.sum() + result.trucks.burned == start.issued
   claim every leg in result.legs { not leg.is_idle() }
 
   // A trip is made of just its orders, in the order that they were given.
-  claim result.trucks == played(route.land, route.start, orders)
-  claim result.orders() == counted(route.land, route.start, orders)
-  claim are_legs_from(route.land, route.start, result.legs)
-  claim result.trucks == (result.legs.last()?.end else route.start)
+  claim result.trucks == played(land, start, orders)
+  claim result.orders() == counted(land, start, orders)
+  claim are_legs_from(land, start, result.legs)
+  claim result.trucks == (result.legs.last()?.end else start)
 
   // The orders that were counted lead to the same place again, so they're all that a save needs.
-  claim played(route.land, route.start, result.orders()) == result.trucks
+  claim played(land, start, result.orders()) == result.trucks
 
-  var legs = List<Leg>(), trucks = route.start
+  var legs = List<Leg>(), trucks = start
   for given, way in orders {
-    invariant trucks == played(route.land, route.start, orders[..given])
-    invariant legs.map(leg => leg.way) == counted(route.land, route.start, orders[..given])
-    invariant are_legs_from(route.land, route.start, legs)
-    invariant trucks == (legs.last()?.end else route.start)
+    invariant trucks == played(land, start, orders[..given])
+    invariant legs.map(leg => leg.way) == counted(land, start, orders[..given])
+    invariant are_legs_from(land, start, legs)
+    invariant trucks == (legs.last()?.end else start)
 
-    if trucks.has_won(route.land) {
-      proof stays_won(route.land, route.start, orders, given)
+    if trucks.has_won(land) {
+      proof stays_won(land, start, orders, given)
       break
     }
 
-    leg = Leg(route.land, trucks, way)
+    leg = Leg(land, trucks, way)
     if leg.is_idle() { continue }
     trucks = leg.end
     legs.push(leg)

@@ -170,10 +170,10 @@ table Midnight | zone: Str          | moment: Str            | before: Str      
 }
 
 // Where only the address matters, this spares the seconds that a survey takes.
-type NoDrafts {}
+type NoCandidates {}
 
-NoDrafts is SurveyBudget {
-  fn drafts(self) -> Int { 0 }
+NoCandidates is SurveyBudget {
+  fn candidates(self) -> Int { 0 }
 }
 
 type Seconds = Int where 2 <= it <= 150
@@ -183,7 +183,7 @@ test "however long Routes has been open, Today's run goes by the date at the pre
   opened_before: Seconds,
   open_for: Seconds,
   is_by_key: Bool,
-) with SurveyBudget = NoDrafts {} {
+) with SurveyBudget = NoCandidates {} {
   set_time_limit(120s)
   tab = open_blank_tab()
   tab.set_time_zone(midnight.zone)
