@@ -38,7 +38,7 @@
 }
 
 .page > header { display: flex; flex-wrap: wrap; align-items: center; gap: 4px; padding: 10px 0 }
-.surveying { display: flex; align-items: center; justify-content: center; gap: 10px; height: 60dvh }
+.waiting { display: flex; align-items: center; justify-content: center; gap: 10px; height: 60dvh }
 
 main {
   display: grid;
@@ -147,7 +147,7 @@ main > .field { grid-area: field }
   main { padding-top: 6px }
   main > .field { display: grid; align-items: center }
 
-  main > .field, .surveying {
+  main > .field, .waiting {
     position: fixed;
     inset: var(--map-margin) calc(var(--side) + var(--gutter)) var(--map-margin) var(--gutter);
     height: auto;

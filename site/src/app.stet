@@ -41,7 +41,7 @@ view Page() {
     </header>
     match navigation.screen {
       :play => <Play is_covered={@shows_atlas or @shows_help} on.browse={@shows_atlas = true}/>
-      :survey => <p class="surveying" role="status">
+      :waiting => <p class="waiting" role="status">
         <span class="spinner"></span>"Surveying the desert…"
       </p>
       :workshop => <Workshop/>

@@ -41,7 +41,7 @@ pub fn press(event: KeyEvent) {
   match navigation.screen {
     :play => press_in_play(event)
     :workshop => press_in_workshop(event)
-    :survey => {}
+    :waiting => {}
   }
 }
 

@@ -13,7 +13,7 @@ import ./route { Route }
 import ./shelf
 import ./survey { Kind }
 
-// How many candidates a day's route may take. No day is known to run out, so a test allows fewer.
+// How many candidates a date's route may take. No date is known to run out, so a test allows fewer.
 pub port SurveyBudget {
   candidates() -> Int
 }
@@ -24,8 +24,8 @@ pub FullBudget is SurveyBudget {
   fn candidates(self) -> Int { survey.most_candidates }
 }
 
-// A survey makes a day's route or checks a link's, which takes a moment.
-pub type Screen = play | survey | workshop
+// The page waits while a date's route is surveyed, or a link's is checked.
+pub type Screen = play | waiting | workshop
 
 pub var screen = Screen.play
 
@@ -34,10 +34,10 @@ pub const workshop_address: Href = "?workshop"
 pub fn address_of(index: Int) -> Href { "?route={index + 1}" }
 
 // Where "Today's run" leads on that date.
-pub fn address_of_day(day: time.Date) -> Href {
-  match survey.kind_on(day) {
-    :day => "?day={day}"
-    :haul => "?haul={day}"
+pub fn address_on(date: time.Date) -> Href {
+  match survey.kind_on(date) {
+    :run => "?day={date}"
+    :haul => "?haul={date}"
   }
 }
 
@@ -56,11 +56,11 @@ task follow_address {
     await open_link(sent)
   } else if router.query("workshop") is not none {
     @screen = :workshop
-  } else if time.Date.parse(router.query("day") else "") is some(day) {
-    await open_day(day, :day)
-  } else if time.Date.parse(router.query("haul") else "") is some(day)
-      and survey.kind_on(day) == :haul {
-    await open_day(day, :haul)
+  } else if time.Date.parse(router.query("day") else "") is some(date) {
+    await open_dated(date, :run)
+  } else if time.Date.parse(router.query("haul") else "") is some(date)
+      and survey.kind_on(date) == :haul {
+    await open_dated(date, :haul)
   } else if router.query("route")?.to_int() is some(number) and 1 <= number <= routes.size {
     game.open(routes[number - 1])
   } else {
@@ -76,7 +76,7 @@ fn sent_link() -> Link? {
 }
 
 fn open_link(sent: Link) {
-  @screen = :survey
+  @screen = :waiting
   opening = await worker.run(() => homemade.open(sent)) else homemade.open(sent)
   @screen = :play
   match opening {
@@ -91,11 +91,11 @@ fn open_link(sent: Link) {
   }
 }
 
-fn open_day(day: time.Date, kind: Kind) {
-  @screen = :survey
+fn open_dated(date: time.Date, kind: Kind) {
+  @screen = :waiting
   candidates = SurveyBudget.candidates()
-  surveyed = await worker.run(() => survey.route_for(day, kind: kind, candidates: candidates))
-    else survey.route_for(day, kind: kind, candidates: candidates)
+  surveyed = await worker.run(() => survey.route_for(date, kind: kind, candidates: candidates))
+    else survey.route_for(date, kind: kind, candidates: candidates)
   @screen = :play
   if surveyed is some(charted) {
     game.open(charted)

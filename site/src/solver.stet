@@ -20,10 +20,10 @@ pub type Search = found(List<Direction>) | hopeless | gave_up
 pub data Effort { outcome: Search, seen: Int }
 
 // How the search first came to a position: by this order, from the visit at that index.
-data Link { from: Int, way: Direction }
+data Approach { from: Int, way: Direction }
 
 // The path is all the orders that led here. Only the proofs keep it.
-data Visit { trucks: Convoy, link: Link?, path: ProofOnly<List<Direction>> }
+data Visit { trucks: Convoy, approach: Approach?, path: ProofOnly<List<Direction>> }
 
 // Gives up once it has seen more than `limit` positions.
 pub fn solve(land: Desert, start: Convoy, limit: Int = most_positions) -> Search {
@@ -77,7 +77,7 @@ fn search<K: Key + Copy + Owned>(
 
   if start.has_won(land) { return Effort { outcome: :found([]), seen: 1 } }
 
-  var visits: List<Visit> = [Visit { trucks: start, link: none, path: proof_only([]) }]
+  var visits: List<Visit> = [Visit { trucks: start, approach: none, path: proof_only([]) }]
   var seen = Set.of([identity(start)]), from = 0
   while from < visits.size {
     invariant from <= visits.size and is_on_track(land, start, visits, from)
@@ -110,7 +110,7 @@ fn search<K: Key + Copy + Owned>(
       seen.add(identity(trucks))
       visits.push(Visit {
         trucks,
-        link: Link { from, way },
+        approach: Approach { from, way },
         path: proof_only(visits[from].path + [way]),
       })
 
@@ -127,15 +127,15 @@ fn search<K: Key + Copy + Owned>(
 }
 
 fn orders_to_last(visits: [Visit]) -> List<Direction> {
-  proved require visits.size > 0 and are_linked(visits)
+  proved require visits.size > 0 and are_traceable(visits)
   claim result == visits[visits.size - 1].path
 
   var orders = List<Direction>(), at = visits.size - 1
-  while visits[at].link is some(link) {
+  while visits[at].approach is some(approach) {
     invariant visits[at].path + orders.reversed() == visits[visits.size - 1].path
 
-    orders.push(link.way)
-    at = link.from
+    orders.push(approach.way)
+    at = approach.from
   }
 
   orders.reversed()

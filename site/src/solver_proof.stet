@@ -3,16 +3,16 @@ part of solver
 
 spec fn is_on_track(land: Desert, start: Convoy, visits: [Visit], from: Int) -> Bool {
   from >= 0
-    and are_linked(visits)
+    and are_traceable(visits)
     and are_unwon_positions(land, start, visits)
     and is_breadth_first(visits, from)
 }
 
-// Following a visit's links back spells out its path.
-spec fn are_linked(visits: [Visit]) -> Bool {
+// Following a visit's approaches back spells out its path.
+spec fn are_traceable(visits: [Visit]) -> Bool {
   every at, visit in visits {
-    if visit.link is some(link) {
-      0 <= link.from < at and visit.path == visits[link.from].path + [link.way]
+    if visit.approach is some(approach) {
+      0 <= approach.from < at and visit.path == visits[approach.from].path + [approach.way]
     } else {
       visit.path.is_empty()
     }

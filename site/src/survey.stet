@@ -1,6 +1,6 @@
 // Makes each day's run, and the weekend's long hauls. The date is the only seed, so everyone gets
 // the same ones. Addresses and scores name only the kind and the date, so a map must never change,
-// even for a day that's still to come. To make maps in another way, add a kind.
+// even for a date that's still to come. To make maps in another way, add a kind.
 import random { Rng }
 import time
 import ./convoy { Convoy }
@@ -15,19 +15,19 @@ import ./verdict { judge }
 const width = 8
 const height = 6
 
-// A kind's name is in its ids and its row is in its seeds. Ground is counted in patches.
-// A day's tanks begin uneven, so that some trucks need the others. Few such candidates last ten
-// orders, so a long haul's begin full, and it has less sand to burn them and more ridges to turn
-// at.
-pub table Kind | title: Str | least_par: Int | sand: Int | ridges: Int | markers: Int
-    | issue: Tanks {
-  day  | "The run"       | 7  | 3 | 6  | 2 | [24, 24, 24, 16, 7]
-  haul | "The long haul" | 10 | 2 | 10 | 1 | [24, 24, 24, 24, 24]
+// A kind's prefix is in its saved ids and its row is in its seeds, so neither may change. Ground is
+// counted in patches. A run's tanks begin uneven, so that some trucks need the others. Few such
+// candidates last ten orders, so a long haul's begin full, and it has less sand to burn them and
+// more ridges to turn at.
+pub table Kind | id_prefix: Str | title: Str | least_par: Int | sand: Int | ridges: Int
+    | markers: Int | issue: Tanks {
+  run  | "day-"  | "The run"       | 7  | 3 | 6  | 2 | [24, 24, 24, 16, 7]
+  haul | "haul-" | "The long haul" | 10 | 2 | 10 | 1 | [24, 24, 24, 24, 24]
 }
 
 // The kind that "Today's run" opens on a date.
-pub fn kind_on(day: time.Date) -> Kind {
-  if day.weekday() >= saturday { :haul } else { :day }
+pub fn kind_on(date: time.Date) -> Kind {
+  if date.weekday() >= saturday { :haul } else { :run }
 }
 
 const saturday = 6
@@ -40,7 +40,7 @@ pub const most_candidates = 2000
 const search_limit = 600
 
 // It's none if no candidate was good enough.
-pub fn route_for(day: time.Date, kind: Kind = :day, candidates: Int = most_candidates) -> Route? {
+pub fn route_for(date: time.Date, kind: Kind = :run, candidates: Int = most_candidates) -> Route? {
   claim if result is some(charted) {
     is_true_par(charted.land, charted.start, charted.par) and charted.par >= 7
   }
@@ -60,12 +60,12 @@ pub fn route_for(day: time.Date, kind: Kind = :day, candidates: Int = most_candi
   // So the scout always has advice on it.
   claim if result is some(charted) { solver.solve(charted.land, charted.start) is :found(_) }
 
-  var rng = random.stream(day.year * 10_000 + day.month * 100 + day.day, Int(kind))
+  var rng = random.stream(date.year * 10_000 + date.month * 100 + date.day, Int(kind))
   for _ in 0..candidates {
     if vetted(candidate(edit rng, kind), kind.least_par, edit rng) is some((plan, par)) {
       return Route {
-        id: "{kind.name}-{day}",
-        title: "{kind.title} of {day}",
+        id: "{kind.id_prefix}{date}",
+        title: "{kind.title} of {date}",
         briefing: "The dunes shift every night. Everyone gets the same map for the day, "
           + "so send this page's address to a friend and compare.",
         land: plan.land,

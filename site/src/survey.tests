@@ -1,14 +1,14 @@
 import ./fixtures { fingerprint, picture_of, plan_of }
 
-fn day_of_2027(offset: Int) -> time.Date {
-  time.Date.parse("2027-01-01")?.plus_days(offset) else panic("it's a real day")
+fn date_in_2027(offset: Int) -> time.Date {
+  time.Date.parse("2027-01-01")?.plus_days(offset) else panic("it's a real date")
 }
 
 test "each day of a year has a route that can be won at its par, and never changes" {
   set_time_limit(240s)
   var pictures = List<Text>()
   for offset in 0..365 {
-    charted = route_for(day_of_2027(offset)) else panic("a day has no route")
+    charted = route_for(date_in_2027(offset)) else panic("a day has no route")
     :found(orders) = solver.solve(charted.land, charted.start) else panic("it can't be won")
     expect orders.size == charted.par and charted.par >= 7
     expect Trip(charted.land, charted.start, orders).trucks.has_won(charted.land)
@@ -20,13 +20,13 @@ test "each day of a year has a route that can be won at its par, and never chang
 }
 
 test "a day always has the same route, and the next day has another" {
-  expect route_for(day_of_2027(7)) == route_for(day_of_2027(7))
-  expect route_for(day_of_2027(7))?.land != route_for(day_of_2027(8))?.land
+  expect route_for(date_in_2027(7)) == route_for(date_in_2027(7))
+  expect route_for(date_in_2027(7))?.land != route_for(date_in_2027(8))?.land
 }
 
-fn route_on(date: Str, kind: Kind = :day) -> Route {
-  day = time.Date.parse(date) else panic("it's a real day")
-  route_for(day, kind: kind) else panic("it has no route")
+fn route_on(written: Str, kind: Kind = :run) -> Route {
+  date = time.Date.parse(written) else panic("it's a real date")
+  route_for(date, kind: kind) else panic("it has no route")
 }
 
 test "a day keeps the id and the map that players were given" {
@@ -53,13 +53,13 @@ test "a leap day, and the first and last days that an address can name, keep the
 test "each Saturday and Sunday of a year has its own long haul, which never changes" {
   set_time_limit(240s)
   (first_saturday, pinned) = each(("2027-01-02", "a8ae70e46ee3"), ("2028-01-01", "bf62f8bbe22b"))
-  first = time.Date.parse(first_saturday) else panic("it's a real day")
+  first = time.Date.parse(first_saturday) else panic("it's a real date")
   var pictures = List<Text>(), maps = Set<Desert>()
-  for offset, day in first.through(time.Date { year: first.year, month: 12, day: 31 }) {
+  for offset, date in first.through(time.Date { year: first.year, month: 12, day: 31 }) {
     is_weekend = offset % 7 < 2
-    expect (kind_on(day) == :haul) == is_weekend
+    expect (kind_on(date) == :haul) == is_weekend
     if not is_weekend { continue }
-    charted = route_for(day, kind: :haul) else panic("a weekend has no long haul")
+    charted = route_for(date, kind: :haul) else panic("a weekend has no long haul")
     :found(orders) = solver.solve(charted.land, charted.start) else panic("it can't be won")
     expect orders.size == charted.par and charted.par >= 10
     expect Trip(charted.land, charted.start, orders).trucks.has_won(charted.land)

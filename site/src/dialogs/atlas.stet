@@ -17,7 +17,7 @@ import ../survey { Kind }
 import ./stars { Stars }
 
 table tagline(kind: Kind) -> Str {
-  :day  => "A new desert every day"
+  :run  => "A new desert every day"
   :haul => "A long haul for the weekend"
 }
 
@@ -64,7 +64,7 @@ view TodaysRun(on.choose) {
     pressed_on = navigation.today()
     if pressed_on != @today {
       event.prevent_default()
-      router.push(navigation.address_of_day(pressed_on))
+      router.push(navigation.address_on(pressed_on))
     }
 
     on.choose()
@@ -73,7 +73,7 @@ view TodaysRun(on.choose) {
   // The middle button and the link's menu send no click, so the address is renewed at the press.
   <a
     class="daily"
-    href={navigation.address_of_day(@today)}
+    href={navigation.address_on(@today)}
     on.pointerdown={@today = navigation.today()}
     on.click={choose(event)}
   >
@@ -99,8 +99,8 @@ view MakeRoute(on.choose) {
     </a>
     <button on.click={start_from(blank)}>"From blank gravel"</button>
 
-    // Until a survey ends, the game still holds the route that was left.
-    if navigation.screen != :survey {
+    // Until the wait ends, the game still holds the route that was left.
+    if navigation.screen != :waiting {
       <button on.click={start_from(Draft.copy_of(game.route))}>
         "From a copy of {game.route.title}"
       </button>

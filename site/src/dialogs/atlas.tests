@@ -125,11 +125,11 @@ test "Routes leads to a long haul on every Saturday and Sunday of 2028" {
   set_time_limit(240s)
   tab = player_at("2027-12-31T12:00:00Z")
   first_saturday = time.Date { year: 2028, month: 1, day: 1 }
-  for offset, day in first_saturday.through(time.Date { year: 2028, month: 12, day: 31 }) {
+  for offset, date in first_saturday.through(time.Date { year: 2028, month: 12, day: 31 }) {
     wait(24h)
     if offset % 7 > 1 { continue }
     tab.click("Routes")
-    expect tab.attribute(css(".daily"), "href")?.ends_with("?haul={day}") == true
+    expect tab.attribute(css(".daily"), "href")?.ends_with("?haul={date}") == true
     tab.click("Close")
   }
 }
