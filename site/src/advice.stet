@@ -48,7 +48,11 @@ pub fn advise(charted: Route, orders: [Direction], limit: Int = solver.most_posi
   claim positions_seen() <= searches_per_hint * most_seen(limit)
 
   // That never keeps it from naming an order, and it doesn't give up before a search's worth.
-  claim if solver.solve(charted.land, Trip(charted.land, charted.start, orders).trucks, limit: limit) is :found(rest) {
+  claim if solver.solve(
+    charted.land,
+    Trip(charted.land, charted.start, orders).trucks,
+    limit: limit,
+  ) is :found(rest) {
     rest.is_empty() or result == :head(rest[0], rest.size)
   }
 

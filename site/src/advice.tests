@@ -58,7 +58,9 @@ test "a drive that leaves too much to search at every order is all undone, and h
 
   var orders = List<Direction>()
   while advise(haul, orders) is :head(way, _) { orders.push(way) }
-  expect orders.size == 11 and haul.par == 11 and Trip(haul.land, haul.start, orders).trucks.has_won(haul.land)
+  expect orders.size == 11
+    and haul.par == 11
+    and Trip(haul.land, haul.start, orders).trucks.has_won(haul.land)
 }
 
 test "the last route's hints are found within the limit" {

@@ -20,7 +20,11 @@ fn Session.change_to(edit self, given: List<Direction>) {
 
 // What the browser keeps. A drive that has won is over.
 fn Session.kept(self, charted: Route) -> List<Direction> {
-  if Trip(charted.land, charted.start, @given()).trucks.has_won(charted.land) { [] } else { @given() }
+  if Trip(charted.land, charted.start, @given()).trucks.has_won(charted.land) {
+    []
+  } else {
+    @given()
+  }
 }
 
 fn resumed(kept: [Direction]) -> Session {
@@ -37,7 +41,8 @@ fn Session.press(edit self, charted: Route, press: Press) {
     :y => @at = min(@at + 1, @versions.size - 1)
     :r => @change_to([])
     :reload => self = resumed(@kept(charted))
-    else => @change_to(Trip(charted.land, charted.start, @given() + [Direction.all[Int(press)]]).orders())
+    else =>
+      @change_to(Trip(charted.land, charted.start, @given() + [Direction.all[Int(press)]]).orders())
   }
 }
 

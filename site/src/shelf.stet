@@ -89,8 +89,13 @@ pub helper listing() {
   live routes = @shelf.value.routes()
   pub live cards = cards_of(@routes, @removals)
 
-  pub fn remove(id: Text) {
+  // Removes the route, or puts it back.
+  pub fn toggle(id: Text) {
     at = @cards.find_where(card => card.charted.id == id) else return
+    if @cards[at].is_removed { put_back(id) } else { remove(id, at) }
+  }
+
+  fn remove(id: Text, at: Int) {
     behind = Set.of(@cards[at + 1..].map(card => card.charted.id))
     removal = Removal { charted: @cards[at].charted, behind }
     @removals.retain(earlier => earlier.charted.id != id)
@@ -98,7 +103,7 @@ pub helper listing() {
     @shelf.change(it => it.remove(id))
   }
 
-  pub fn undo(id: Text) {
+  fn put_back(id: Text) {
     removal = @removals.remove(@removals.find_where(it => it.charted.id == id) else return)
     @shelf.change(it => it.put_back(removal))
   }
