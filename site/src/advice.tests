@@ -1,6 +1,6 @@
 import time
 import ./campaign
-import ./fixtures { convoy_along, route_of }
+import ./fixtures { convoy_along, orders_of, route_of }
 import ./survey
 
 // East and back takes all six cans, so any other order loses.
@@ -27,18 +27,9 @@ test "a search that's cut short leads back to a win, without saying that there's
   expect advise(fueled, [:south], limit: 0) == :no_win_in_sight
 }
 
-fn orders_of(initials: Str) -> List<Direction> {
-  initials.split(' ')
-    .list()
-    .map(
-      initial => Direction.all.first_where(way => way.label.starts_with(initial))
-        else panic("it's an initial")
-    )
-}
-
 test "searches that each end within the limit still add up to the hint's" {
   // The six lost positions take searches of 1, 2, 4, 5, 7 and 8 positions.
-  shuttle = orders_of("S N S N S N")
+  shuttle = orders_of("SNSNSN")
   expect advise(road, shuttle, limit: 14) == :surely_lost(6)
   expect advise(road, shuttle, limit: 8) == :maybe_lost(6)
 }
@@ -47,14 +38,14 @@ test "at the hint's limit, the orders that began the scout's own win aren't undo
   // The win is east and west. After east, the shuttle runs between the outpost and the square
   // below.
   lane = route_of("D~O\n##.", convoy_along([0; 5], [9; 5]))
-  expect advise(lane, orders_of("E S N S N S N"), limit: 4) == :maybe_lost(6)
+  expect advise(lane, orders_of("ESNSNSN"), limit: 4) == :maybe_lost(6)
 }
 
 test "a drive that leaves too much to search at every order is all undone, and hints then win" {
   set_time_limit(240s)
   haul = survey.route_for(time.Date { year: 2027, month: 7, day: 4 }, kind: :haul)
     else panic("it has a long haul")
-  expect advise(haul, orders_of("E N E N S N S N S E N S")) == :maybe_lost(12)
+  expect advise(haul, orders_of("ENENSNSNSENS")) == :maybe_lost(12)
 
   var orders = List<Direction>()
   while advise(haul, orders) is :head(way, _) { orders.push(way) }
@@ -66,8 +57,8 @@ test "a drive that leaves too much to search at every order is all undone, and h
 test "the last route's hints are found within the limit" {
   set_time_limit(240s)
   last = campaign.routes[11]
-  expect advise(last, orders_of("N E S N S N")) == :head(:south, 10)
-  expect advise(last, orders_of("N E S N W")) == :surely_lost(1)
+  expect advise(last, orders_of("NESNSN")) == :head(:south, 10)
+  expect advise(last, orders_of("NESNW")) == :surely_lost(1)
 }
 
 expect Advice.head(:west, 1).words() == "Head west, and you're home."

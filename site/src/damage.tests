@@ -1,18 +1,11 @@
 import json
-import test_tabs { BrowserTab, css, open_blank_tab, wait }
+import test_tabs { BrowserTab, css, open_blank_tab, open_tab, wait }
 import ./desert { Direction }
-import ./driving { drive, orders_shown, stars_shown }
+import ./driving { drive, open_saved, orders_shown, stars_shown }
 
 with test_tabs
 
 const notice = "Some saved progress couldn't be read."
-
-fn open_with(saved: Str?) -> BrowserTab {
-  tab = open_blank_tab()
-  tab.store(:local, "logbook", saved)
-  tab.visit("/?route=1")
-  tab
-}
 
 fn total(tab: BrowserTab) -> Text {
   tab.click("Routes")
@@ -26,7 +19,7 @@ const one_bad_drive = `{"best": {"radio-check": 3, "flagged-down": 4}, `
 
 test "a drive that can't be read costs only itself, and is mentioned until it's set aside" {
   set_time_limit(120s)
-  tab = open_with(one_bad_drive)
+  tab = open_saved("/?route=1", logbook: one_bad_drive)
   expect total(tab) == "6 of 36 stars" and tab.is_visible(notice)
   drive(tab, "E")
   tab.reload()
@@ -45,7 +38,7 @@ test "the notice shows for a bad best or a logbook that isn't JSON, and not for 
     (`{"best": {"radio-check": 3, "flagged-down": 4}}`, 6, false),
     (none, 0, false),
   )
-  tab = open_with(saved)
+  tab = open_saved("/?route=1", logbook: saved)
   expect total(tab) == "{stars} of 36 stars" and tab.is_visible(notice) == is_damaged
 }
 
@@ -93,7 +86,7 @@ test "whatever is damaged, and whenever, all else is kept, and the player is tol
 ) {
   set_time_limit(120s)
   saved = `{"best": ` + section(bests, "9") + `, "unfinished": ` + section(drives, `["west"]`) + "}"
-  tab = open_with(if arrival == :at_load { saved } else { none })
+  tab = open_saved("/?route=1", logbook: if arrival == :at_load { saved } else { none })
   if arrival != :at_load {
     tab.store(:local, "logbook", saved, is_heard: arrival == :heard)
   }
@@ -121,14 +114,14 @@ test "a whole section that's damaged costs only itself, and one from a later ver
     (`"unfinished": null, "best": ` + best, 3, "", false),
     (`"laps": 2, "best": ` + best + `, "unfinished": ` + drives, 3, "→", false),
   )
-  tab = open_with("\{{members}}")
+  tab = open_saved("/?route=1", logbook: "\{{members}}")
   expect (stars_shown(tab), orders_shown(tab)) == (stars, orders)
   expect tab.is_visible(notice) == is_damaged
 }
 
 test "a logbook of which nothing can be read is mentioned at once, and a win sets it aside" {
   saved = each("", "null", "[]", `{"best": {"radio-check": 3`)
-  tab = open_with(none)
+  tab = open_tab("/?route=1")
   tab.store(:local, "logbook", saved)
   wait(10m)
   expect tab.is_visible(notice)
@@ -139,7 +132,7 @@ test "a logbook of which nothing can be read is mentioned at once, and a win set
 }
 
 test "a winning order is the first to meet the damage, and still keeps the other scores" {
-  tab = open_with(none)
+  tab = open_tab("/?route=1")
   drive(tab, "ES")
   saved = `{"best": {"flagged-down": 4, "soft-going": []}}`
   tab.store(:local, "logbook", saved, is_heard: false)
@@ -165,16 +158,15 @@ test "a damaged logbook is still set aside if storage was full when it was found
 
 test "a section that's written twice is read as one, so only an id that's in both is lost" {
   (extra, is_damaged) = each(("", false), (`, "soft-going": 5`, true))
-  tab = open_with(
-    `{"best": {"radio-check": 3` + extra + `}, "best": {"flagged-down": 4` + extra + "}}"
-  )
+  saved = `{"best": {"radio-check": 3` + extra + `}, "best": {"flagged-down": 4` + extra + "}}"
+  tab = open_saved("/?route=1", logbook: saved)
   expect total(tab) == "6 of 36 stars" and tab.is_visible(notice) == is_damaged
   tab.click("Routes")
   expect tab.texts(css(".score small"))[..3] == ["Par 3 · best 3", "Par 4 · best 4", "Par 5"]
 }
 
 test "a notice that's dismissed stays away, until the same damage is done again" {
-  tab = open_with("not JSON")
+  tab = open_saved("/?route=1", logbook: "not JSON")
   expect tab.is_visible(notice)
   tab.click(css("[data-kind=warning] button"))
   wait(1s)

@@ -19,3 +19,6 @@ expect Direction.all.map(way => Square { x: 1, y: 1 }.toward(way).name())
   == ["B1", "C2", "B3", "A2"]
 
 expect Square.parse("C4") == Square { x: 2, y: 3 }
+
+// Page tests find the radio's keys by these.
+expect Direction.all.map(way => way.label) == ["North", "East", "South", "West"]

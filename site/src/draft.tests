@@ -1,6 +1,6 @@
-import ./fixtures { plan_of, small_map }
+import ./fixtures { small_plan }
 
-const small = Draft { plan: plan_of(small_map, "A1:4 B1:4 C1:4 A2:4 D3:4") }
+const small = Draft { plan: small_plan }
 
 fn squares(names: Str) -> List<Square> {
   names.split(' ').list().map(name => Square.parse(name) else panic("it's a real square"))

@@ -1,7 +1,8 @@
 import random
 import test_tabs { BrowserTab, css, open_blank_tab, open_tab, wait }
-import ./driving { drive, follow, heading, orders_shown, small_link, stars_shown }
-import ./making { enter_workshop, fields, put, set_cans, start_from }
+import ./driving { drive, follow, heading, open_saved, orders_shown, small_link, stars_shown }
+import ./making { enter_workshop, fields, put, set_cans, small_fields, start_from }
+import ./fixtures { saved_members, small }
 
 with test_tabs
 
@@ -83,7 +84,7 @@ test "tabs share the draft, and an undo in one can't erase the other's work" {
 test "a tab that slept through another's changes goes on from them" {
   tab = open_tab("/?workshop")
   set_cans(tab, 1, 1)
-  saved = `{"map": "gggo-gsrg-dggg", "trucks": "A1.4-B1.4-C1.4-A2.4-D3.4", "title": ""}`
+  saved = `{"title": "", ` + saved_members(small) + "}"
   tab.store(:local, "draft", saved, is_heard: false)
   if each(false, true) {
     set_cans(tab, 2, 9)
@@ -91,7 +92,7 @@ test "a tab that slept through another's changes goes on from them" {
   }
 
   tab.click("Undo")
-  expect fields(tab) == "4x3 A1.4 B1.4 C1.4 A2.4 D3.4" and tab.is_disabled("Undo")
+  expect fields(tab) == small_fields and tab.is_disabled("Undo")
 }
 
 test "a draft that can't be saved can still be worked on, and the maker is told" {
@@ -105,10 +106,8 @@ test "a draft that can't be saved can still be worked on, and the maker is told"
 }
 
 test "a damaged draft gives way to blank gravel, and costs no scores" {
-  tab = open_blank_tab()
-  tab.store(:local, "logbook", `{"best": {"radio-check": 3}}`)
-  tab.store(:local, "draft", each("not JSON", `{"map": "gg", "trucks": "A1.4"}`))
-  tab.visit("/?workshop")
+  damaged = each("not JSON", `{"map": "gg", "trucks": "A1.4"}`)
+  tab = open_saved("/?workshop", logbook: `{"best": {"radio-check": 3}}`, draft: damaged)
   expect fields(tab) == blank_fields
   set_cans(tab, 1, 1)
   tab.visit("/?route=1")

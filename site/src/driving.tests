@@ -1,17 +1,22 @@
-// What the page tests share: giving orders, and reading the map back.
+// What the page tests share: opening routes, giving orders, and reading the page back.
 import test_tabs { BrowserTab, css, open_blank_tab, wait }
+import ./fixtures { fueled, orders_of, small }
+import ./link { Link }
 
 // Presses the radio's keys, as in "ESW", and waits for the trucks to stop.
 pub fn drive(tab: BrowserTab, initials: Str) {
-  for initial in initials.chars {
-    tab.click(match initial {
-      'N' => "North"
-      'E' => "East"
-      'S' => "South"
-      else => "West"
-    })
-
+  for way in orders_of(initials) {
+    tab.click(way.label)
     wait(2s)
+  }
+}
+
+// Asks for a hint and gives the order that it lights, this many times.
+pub fn follow_hints(tab: BrowserTab, count: Int) {
+  for _ in 0..count {
+    tab.click("Hint")
+    wait(1s)
+    tab.click(css(".hinted"))
   }
 }
 
@@ -35,11 +40,11 @@ pub fn radio_says(tab: BrowserTab) -> Text { tab.texts(css(".chatter p")).join("
 
 pub fn orders_shown(tab: BrowserTab) -> Text { tab.texts(css(".orders .given")).join("") }
 
-// A made route of four squares by three. Its par is 5, and "NWEWS" wins it.
-pub const small_link = "/?map=gggo-gsrg-dggg&trucks=A1.4-B1.4-C1.4-A2.4-D3.4"
+// This is spelled out apart from `Link.address`, so that tests can check that.
+pub fn link_to(sent: Link) -> Text { "/?map={sent.map}&trucks={sent.trucks}" }
 
-// The same map with other fuel. Its par is 4, and "ESSW" wins it.
-pub const fueled_link = "/?map=gggo-gsrg-dggg&trucks=A1.9-B1.9-C1.9-A2.9-D3.0"
+pub const small_link = link_to(small)
+pub const fueled_link = link_to(fueled)
 
 // Goes to a link, and waits for its route to be checked.
 pub fn follow(tab: BrowserTab, address: Str) {
@@ -50,6 +55,21 @@ pub fn follow(tab: BrowserTab, address: Str) {
 pub fn open_link(address: Str, browser: Str = "tab") -> BrowserTab {
   tab = open_blank_tab(browser: browser)
   follow(tab, address)
+  tab
+}
+
+// Opens a tab in a browser that has these saved already. Unlike `open_link`, it doesn't wait.
+pub fn open_saved(
+  address: Str,
+  logbook: Str? = none,
+  draft: Str? = none,
+  shelf: Str? = none,
+) -> BrowserTab {
+  tab = open_blank_tab()
+  tab.store(:local, "logbook", logbook)
+  tab.store(:local, "draft", draft)
+  tab.store(:local, "made-routes", shelf)
+  tab.visit(address)
   tab
 }
 

@@ -1,9 +1,9 @@
 import test_tabs { css, open_blank_tab, open_tab, wait }
 import ./driving {
-  drive, follow, fueled_link, heading, open_link, orders_shown, radio_says, small_link, stars_shown,
-  tanks,
+  drive, follow, fueled_link, heading, link_to, open_link, open_saved, orders_shown, radio_says,
+  small_link, stars_shown, tanks,
 }
-import ./fixtures { vast }
+import ./fixtures { small, vast }
 
 with test_tabs
 
@@ -33,7 +33,7 @@ test "a score and a drive go with the map, the trucks and the fuel, whatever the
   expect stars_shown(tab) == 3 and orders_shown(tab) == "↑"
 
   // The same trucks, written another way.
-  follow(tab, "/?trucks=A01.04-B1.4-C1.4-A2.4-D3%2E4&map=gggo-gsrg-dggg")
+  follow(tab, "/?trucks=A01.04-B1.4-C1.4-A2.4-D3%2E4&map={small.map}")
   expect stars_shown(tab) == 3 and orders_shown(tab) == "↑"
 
   follow(tab, fueled_link)
@@ -43,9 +43,9 @@ test "a score and a drive go with the map, the trucks and the fuel, whatever the
 }
 
 test "a made route's id, which scores are saved under, stays as it is" {
-  tab = open_blank_tab()
-  tab.store(:local, "logbook", `{"best": {"made:gggo-gsrg-dggg:A1.4-B1.4-C1.4-A2.4-D3.4": 6}}`)
-  follow(tab, small_link)
+  id = "made:{small.map}:{small.trucks}"
+  tab = open_saved(small_link, logbook: `{"best": {"` + id + `": 6}}`)
+  wait(1s)
   expect stars_shown(tab) == 2
 }
 
@@ -115,9 +115,8 @@ test "a link that can't be played says why, saves nothing, and leads to the firs
       "That link's route is illegal. Truck 1 is off the map. Truck 1 has more than 24 cans.",
     ),
   )
-  tab = open_blank_tab()
-  tab.store(:local, "logbook", `{"best": {"radio-check": 3}}`)
-  follow(tab, address)
+  tab = open_saved(address, logbook: `{"best": {"radio-check": 3}}`)
+  wait(1s)
   expect tab.is_visible(notice) and heading(tab) == "2. Flagged Down"
   expect tab.stored_keys(:local) == ["logbook"]
   expect tab.stored(:local, "logbook") == `{"best": {"radio-check": 3}}`
@@ -125,7 +124,7 @@ test "a link that can't be played says why, saves nothing, and leads to the firs
 
 test "a link that's too big says so, and the page answers while it's checked" {
   set_time_limit(180s)
-  tab = open_tab("/?map={vast.map}&trucks={vast.trucks}")
+  tab = open_tab(link_to(vast))
   tab.press("right")
   tab.click("Rules")
   expect tab.is_visible("How to play") and tab.is_visible("Surveying the desert…")

@@ -1,10 +1,8 @@
 import ./campaign
-import ./fixtures { plan_of, small_map }
-
-const small = Link { map: "gggo-gsrg-dggg", trucks: "A1.4-B1.4-C1.4-A2.4-D3.4" }
+import ./fixtures { plan_of, small, small_plan }
 
 test "a link has the rows from north to south, and the trucks in number order" {
-  expect small.plan() == plan_of(small_map, "A1:4 B1:4 C1:4 A2:4 D3:4")
+  expect small.plan() == small_plan
   expect "{Link.of(Plan.of(campaign.routes[0]), "").address()}"
     == "?map=ggggggo-ggggrrg-rrrgrgg-rgggggg-dgggggg&trucks=C2.24-E5.3-A2.13-B4.18-A1.16"
   expect Link.of(plan_of(".~#!DO", "J10:0 A1:1 A1:2 A1:3 A1:24"), "")
@@ -48,7 +46,7 @@ expect Link { ..small, title: each("", "  ", "\u{a0}\n") }.shown_title() == "A h
 
 test "a title can't add to the link's other parts" {
   expect "{Link { ..small, title: "a&map=b #+%" }.address()}"
-    == "?map=gggo-gsrg-dggg&trucks=A1.4-B1.4-C1.4-A2.4-D3.4&title=a%26map%3Db%20%23%2B%25"
+    == "?map={small.map}&trucks={small.trucks}&title=a%26map%3Db%20%23%2B%25"
 }
 
 test "no text makes the reader panic" (map: Text, entry: Text) {

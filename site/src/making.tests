@@ -1,6 +1,7 @@
 // What the workshop's page tests share.
 import test_tabs { BrowserTab, css }
 import ./desert { Square }
+import ./fixtures { small }
 
 pub fn enter_workshop(tab: BrowserTab) {
   tab.click("Routes")
@@ -41,3 +42,6 @@ pub fn fields(tab: BrowserTab) -> Text {
     [1, 2, 3, 4, 5].map(number => "{places[number - 1]}.{tab.value("Truck {number}'s cans")}")
   "{tab.value("Width")}x{tab.value("Height")} {trucks.join(" ")}"
 }
+
+// What `fields` gives for the small made route.
+pub const small_fields = "4x3 {small.trucks.replace("-", " ")}"

@@ -1,5 +1,8 @@
 import test_tabs { css, open_blank_tab, open_tab, wait }
-import ./driving { drive, follow, heading, orders_shown, radio_says, squares, stars_shown, tanks }
+import ./driving {
+  drive, follow, follow_hints, heading, open_saved, orders_shown, radio_says, small_link, squares,
+  stars_shown, tanks,
+}
 
 with test_tabs
 
@@ -44,31 +47,22 @@ test "a day's address gives the same route after a reload, and it can be won at 
   tab = open_tab("/?day=2027-01-03")
   wait(1s)
   expect tab.is_visible("Par 7")
-  for given in 0..7 {
-    if given == 3 {
-      tab.reload()
-      wait(1s)
-    }
-
-    tab.click("Hint")
-    wait(1s)
-    tab.click(css(".hinted"))
-  }
-
+  follow_hints(tab, 3)
+  tab.reload()
+  wait(1s)
+  follow_hints(tab, 4)
   wait(3s)
   expect tab.count(css(".postcard .earned")) == 3 and tab.is_visible("More routes")
 }
 
 // survey.tests pins this day too, but runs as native code, and not as the page's JavaScript.
 test "a day's address opens the map that it always has, with the score that was saved for it" {
-  tab = open_tab("/")
-  tab.store(:local, "logbook", `{"best": {"day-2027-01-08": 8}}`)
-  tab.visit("/?day=2027-01-08")
+  tab = open_saved("/?day=2027-01-08", logbook: `{"best": {"day-2027-01-08": 8}}`)
   wait(1s)
   expect tab.texts(css(".tank .place")) == ["F5", "F4", "F6", "C3", "F3"]
   expect tanks(tab) == "16 24 7 24 24" and tab.is_visible("Par 7")
   expect tab.attribute(css(".board .depot"), "transform") == "translate(750 50)"
-  expect tab.count(css(".briefing .earned")) == 2
+  expect stars_shown(tab) == 2
 }
 
 type OneCandidate {}
@@ -111,10 +105,9 @@ test "today's run goes by the player's own date" {
 
 test "a long haul and its date's run each keep their own map, score and drive" {
   set_time_limit(120s)
-  tab = open_tab("/")
   saved = `{"best": {"day-2027-03-06": 7}, "unfinished": {"day-2027-03-06": ["north", "east"]}}`
-  tab.store(:local, "logbook", saved)
-  follow(tab, "/?haul=2027-03-06")
+  tab = open_saved("/?haul=2027-03-06", logbook: saved)
+  wait(1s)
   expect heading(tab) == "The long haul of 2027-03-06" and tab.is_visible("Par 14")
   expect squares(tab) == "F6 H5 H2 G4 G5" and tanks(tab) == "24 24 3 15 24"
   expect orders_shown(tab) == "" and stars_shown(tab) == 0
@@ -167,7 +160,7 @@ test "of two things that an address names, a link comes first, then the workshop
     ("/?route=3&haul=2027-03-05", "3. Soft Going"),  // It's a Friday.
     ("/?haul=2027-03-06&day=2027-03-06", "The run of 2027-03-06"),
     ("/?day=2027-01-08&workshop", "Workshop"),
-    (driving.small_link.replace("?", "?workshop&"), "A homemade route"),
+    (small_link.replace("?", "?workshop&"), "A homemade route"),
   )
   expect driving.open_link(address).texts(css("main h2")) == [opened]
 }
@@ -175,9 +168,7 @@ test "of two things that an address names, a link comes first, then the workshop
 test "once all twelve are won, an address that names no route opens the first" {
   bests = campaign.routes[..10].map(charted => "\"{charted.id}\": {charted.par}")
     + [`"dead-reckoning": 16`, `"the-last-post": 19`]
-  tab = open_blank_tab()
-  tab.store(:local, "logbook", `{"best": {` + bests.join(", ") + "}}")
-  tab.visit("/")
+  tab = open_saved("/", logbook: `{"best": {` + bests.join(", ") + "}}")
   expect tab.address() == "/?route=1"
   tab.click("Routes")
   expect tab.is_visible("33 of 36 stars")

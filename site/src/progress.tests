@@ -1,5 +1,5 @@
 import test_tabs { BrowserTab, css, open_blank_tab, open_tab, wait }
-import ./driving { drive, orders_shown, stars_shown, tanks }
+import ./driving { drive, open_saved, orders_shown, stars_shown, tanks }
 
 with test_tabs
 
@@ -29,9 +29,7 @@ test "two tabs each add their wins, and a slower win doesn't replace the best" {
 }
 
 test "saved orders that make no sense are dropped" {
-  tab = open_tab("/")
-  tab.store(:local, "logbook", `{"unfinished": {"radio-check": ["east", "east", "east"]}}`)
-  tab.reload()
+  tab = open_saved("/", logbook: `{"unfinished": {"radio-check": ["east", "east", "east"]}}`)
   expect orders_shown(tab) == "→"
   tab.store(:local, "logbook", "not JSON")
   tab.reload()
@@ -39,11 +37,9 @@ test "saved orders that make no sense are dropped" {
 }
 
 test "a logbook that an earlier version saved is still read" {
-  tab = open_tab("/?route=1")
   saved = `{"best": {"dead-reckoning": 15}, `
     + `"unfinished": {"radio-check": ["south", "east", "north", "west"]}}`
-  tab.store(:local, "logbook", saved)
-  tab.reload()
+  tab = open_saved("/?route=1", logbook: saved)
   expect orders_shown(tab) == "↓→↑←"
   tab.click("Routes")
   expect tab.texts(css(".score small"))[10] == "Par 14 · best 15"
@@ -83,7 +79,7 @@ test "a tab that slept through another's drive catches up with it, and doesn't e
   expect orders_shown(tab) == "↓→↑"
 
   // West wins from what the tab was showing, so that still scores.
-  expect tab.count(css(".briefing .earned")) == (if key == "left" { 3 } else { 0 })
+  expect stars_shown(tab) == (if key == "left" { 3 } else { 0 })
 }
 
 test "a win stays in its own tab, and another tab on that route is ready to drive it again" {
@@ -91,7 +87,7 @@ test "a win stays in its own tab, and another tab on that route is ready to driv
   drive(winner, "ESW")
   drive(open_tab("/?route=2"), "N")
   expect winner.is_visible("The mail got through") and orders_shown(winner) == "→↓←"
-  expect orders_shown(other) == "" and other.count(css(".briefing .earned")) == 3
+  expect orders_shown(other) == "" and stars_shown(other) == 3
 }
 
 test "a drive that can't be saved goes on, and the player is told" {

@@ -1,6 +1,6 @@
 import test_tabs { css, open_tab, wait }
 import ./campaign
-import ./driving { drive, open_link, radio_says }
+import ./driving { drive, follow_hints, open_link, radio_says }
 
 with test_tabs
 
@@ -48,12 +48,7 @@ test "following the hints wins a route at par" {
   set_time_limit(120s)
   index = each(0..8)
   tab = open_tab("/?route={index + 1}")
-  for _ in 0..campaign.routes[index].par {
-    tab.click("Hint")
-    wait(1s)
-    tab.click(css(".hinted"))
-  }
-
+  follow_hints(tab, campaign.routes[index].par)
   wait(3s)
   expect tab.count(css(".postcard .earned")) == 3
 }

@@ -1,8 +1,4 @@
-fn places_along(columns: [Int; 5]) -> Places {
-  var places = [Square { x: 0, y: 0 }; 5]
-  for truck, x in columns { places[truck].x = x }
-  places
-}
+import ./fixtures { places_along }
 
 test "leftover cans go to the lowest numbers, whoever brought them" {
   expect evened_out([0, 0, 0, 0, 13], places_along([0, 0, 0, 0, 0])) == [3, 3, 3, 2, 2]

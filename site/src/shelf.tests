@@ -1,8 +1,9 @@
 import random
 import test_tabs { BrowserTab, css, open_blank_tab, open_tab, wait }
 import ./driving {
-  drive, follow, fueled_link, heading, open_link, orders_shown, small_link, stars_shown,
+  drive, follow, fueled_link, heading, open_link, open_saved, orders_shown, small_link, stars_shown,
 }
+import ./fixtures { saved_members, small }
 
 with test_tabs
 
@@ -74,17 +75,14 @@ test "a list that can't be read costs no scores, and starts again" {
 }
 
 test "a saved list loses only its damaged entries, and a par in it is never played by" {
-  trucks = `"trucks": "A1.4-B1.4-C1.4-A2.4-D3.4"`
   entries = [
-    `{"sent": {"map": "gggo-gsr-dggg", ` + trucks + `}, "par": 5}`,
-    `{"sent": {"map": "gggo-gsrg-dggg", "title": "Salt", ` + trucks + `}, "par": 9}`,
-    `{"sent": {"map": "gggo-gsrg-dggg", "title": "Again", ` + trucks + `}, "par": 5}`,
-    `{"sent": {"map": "gggg", ` + trucks + `}, "par": 5}`,
+    `{"sent": {` + saved_members(Link { ..small, map: "gggo-gsr-dggg" }) + `}, "par": 5}`,
+    `{"sent": {"title": "Salt", ` + saved_members(small) + `}, "par": 9}`,
+    `{"sent": {"title": "Again", ` + saved_members(small) + `}, "par": 5}`,
+    `{"sent": {` + saved_members(Link { ..small, map: "gggg" }) + `}, "par": 5}`,
   ]
 
-  tab = open_blank_tab()
-  tab.store(:local, "made-routes", `{"entries": [` + entries.join(", ") + "]}")
-  follow(tab, "/?route=1")
+  tab = open_saved("/?route=1", shelf: `{"entries": [` + entries.join(", ") + "]}")
   expect listed(tab) == ["Salt: Par 9"]
   tab.click("Routes")
   tab.click(css(".yours a"))
@@ -123,7 +121,7 @@ test "two removals are undone, each to its place, and one that isn't undone last
 
 // Routes that differ in the fifth truck's fuel, which is also in their titles.
 fn numbered_link(number: Int) -> Text {
-  "/?map=gggo-gsrg-dggg&trucks=A1.9-B1.9-C1.9-A2.9-D3.{number}&title=No{number}"
+  "{fueled_link.replace("D3.0", "D3.{number}")}&title=No{number}"
 }
 
 // A card is picked by its place. Pressing it removes its route, or undoes that.
@@ -228,12 +226,11 @@ test "an undo leaves a route as it is if another tab has opened it again, even u
 
 test "an entry that can't be read costs the list no other route" {
   set_time_limit(120s)
-  sent = `{"map": "gggo-gsrg-dggg", "title": "Salt", "trucks": "A1.4-B1.4-C1.4-A2.4-D3.4"}`
+  sent = `{"title": "Salt", ` + saved_members(small) + "}"
   bad = each("7", `{"par": 5}`, `{"par": 5, "par": 5}`, `{"sent": ` + sent + `, "par": "five"}`)
   saved = `{"entries": [` + bad + `, {"sent": ` + sent + `, "par": 5}]}`
-  tab = open_blank_tab()
-  tab.store(:local, "made-routes", saved)
-  follow(tab, fueled_link)
+  tab = open_saved(fueled_link, shelf: saved)
+  wait(1s)
   expect listed(tab) == ["A homemade route: Par 4", "Salt: Par 5"]
   expect tab.stored(:local, "made-routes.replaced") == saved
 }

@@ -1,8 +1,8 @@
 import ./campaign
-import ./fixtures { plan_of, small_map, vast }
+import ./fixtures { plan_of, small_map, small_plan, vast }
 
 test "the verdict depends on the fuel" {
-  expect judge(plan_of(small_map, "A1:4 B1:4 C1:4 A2:4 D3:4")) == :par(5)
+  expect judge(small_plan) == :par(5)
   expect judge(plan_of(small_map, "A1:9 B1:9 C1:9 A2:9 D3:0")) == :par(4)
   expect judge(plan_of(small_map, "A1:3 B1:3 C1:3 A2:3 D3:3")) == :faulty(:unwinnable)
 }

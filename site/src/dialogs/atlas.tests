@@ -1,7 +1,9 @@
 // What "Today's run" opens through the week.
 import test_tabs { BrowserTab, css, open_blank_tab, open_tab, wait }
 import time
-import ../driving { drive, follow, heading, orders_shown, squares, stars_shown, tanks }
+import ../driving {
+  drive, follow, follow_hints, heading, orders_shown, squares, stars_shown, tanks,
+}
 import ../making { fields, map_shown, start_from }
 import ../navigation { SurveyBudget }
 
@@ -49,12 +51,7 @@ test "the hints win Saturday's long haul at par, for three stars that aren't amo
   tab = player_at("2027-03-06T12:00:00Z")
   open_todays_run(tab, weekend_words)
   expect summary(tab) == saturday
-  for _ in 0..14 {
-    tab.click("Hint")
-    wait(1s)
-    tab.click(css(".hinted"))
-  }
-
+  follow_hints(tab, 14)
   wait(5s)
   expect tab.count(css(".postcard .earned")) == 3 and tab.is_visible("Orders 14")
   tab.click("More routes")

@@ -1,5 +1,5 @@
 import test_tabs { css, open_tab, wait }
-import ../driving { drive, orders_shown }
+import ../driving { drive, orders_shown, stars_shown }
 
 with test_tabs
 
@@ -22,7 +22,7 @@ test "slower wins earn fewer stars, and the route keeps its best" {
   expect tab.is_visible("All five are home. It can be done with 2 orders fewer.")
   tab.click("Drive it again")
   drive(tab, "SNEESW")
-  expect tab.count(css(".postcard .earned")) == 1 and tab.count(css(".briefing .earned")) == 2
+  expect tab.count(css(".postcard .earned")) == 1 and stars_shown(tab) == 2
 }
 
 test "a convoy that's home takes no more orders" {

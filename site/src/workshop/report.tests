@@ -1,9 +1,9 @@
 import json
 import test_tabs { BrowserTab, css, open_blank_tab, open_tab, wait }
-import ../driving { drive, heading, orders_shown, small_link, stars_shown }
-import ../fixtures { vast }
+import ../driving { drive, heading, open_saved, orders_shown, small_link, stars_shown }
+import ../fixtures { fueled, small, vast }
 import ../link { Link }
-import ../making { enter_workshop, fields, map_shown, put, set_cans, start_from }
+import ../making { enter_workshop, fields, map_shown, put, set_cans, small_fields, start_from }
 
 with test_tabs
 
@@ -15,15 +15,6 @@ fn verdict_of(tab: BrowserTab) -> Text {
 }
 
 fn offers(tab: BrowserTab) -> List<Text> { tab.texts(css(".offers a, .offers button")) }
-
-fn workshop_with(saved: Link) -> BrowserTab {
-  tab = open_blank_tab()
-  tab.store(:local, "draft", json.encode(saved))
-  tab.visit("/?workshop")
-  tab
-}
-
-const small = Link { map: "gggo-gsrg-dggg", trucks: "A1.4-B1.4-C1.4-A2.4-D3.4" }
 
 test "a route that's made from blank gravel gets its par and its link, and keeps them after a reload" {
   set_time_limit(120s)
@@ -45,15 +36,15 @@ test "a route that's made from blank gravel gets its par and its link, and keeps
   tab.click("Copy link")
   expect tab.copied()?.ends_with(small_link) == true
   tab.reload()
-  expect verdict_of(tab) == "Par 5" and map_shown(tab) == "gggo-gsrg-dggg"
-  expect fields(tab) == "4x3 A1.4 B1.4 C1.4 A2.4 D3.4"
+  expect verdict_of(tab) == "Par 5" and map_shown(tab) == small.map
+  expect fields(tab) == small_fields
 
   // Only opening it for play puts it in the list.
   expect tab.stored_keys(:local) == ["draft"]
 }
 
 test "the verdict follows each change and each undo, and only a par can be driven or copied" {
-  tab = workshop_with(small)
+  tab = open_saved("/?workshop", draft: json.encode(small))
   for number in 1..=5 { set_cans(tab, number, 3) }
   expect verdict_of(tab) == "No orders can win this route" and offers(tab) == []
   for _ in 1..=5 { tab.click("Undo") }
@@ -62,8 +53,8 @@ test "the verdict follows each change and each undo, and only a par can be drive
   expect readout(tab) == "Not a legal route / There's no outpost. / Truck 5 is off the map."
   expect offers(tab) == []
   tab.click("Undo")
-  expect verdict_of(tab) == "Par 5" and map_shown(tab) == "gggo-gsrg-dggg"
-  expect fields(tab) == "4x3 A1.4 B1.4 C1.4 A2.4 D3.4"
+  expect verdict_of(tab) == "Par 5" and map_shown(tab) == small.map
+  expect fields(tab) == small_fields
 }
 
 test "a copy of route 1 can be driven and changed, and route 1 keeps its par, best and drive" {
@@ -93,7 +84,7 @@ test "a copy of route 1 can be driven and changed, and route 1 keeps its par, be
 
 test "whenever the next change comes, the verdict on the draft before it never shows" {
   set_time_limit(120s)
-  tab = workshop_with(Link { ..small, trucks: "A1.9-B1.9-C1.9-A2.9-D3.0" })
+  tab = open_saved("/?workshop", draft: json.encode(fueled))
   wait(each(0ms, 145ms, 155ms, 1s))
   if each(false, true) {
     tab.store(:local, "draft", json.encode(Link { ..small, trucks: "A1.3-B1.3-C1.3-A2.3-D3.3" }))
@@ -110,7 +101,7 @@ test "whenever the next change comes, the verdict on the draft before it never s
 }
 
 test "a new title keeps the verdict, and goes into the link" {
-  tab = workshop_with(small)
+  tab = open_saved("/?workshop", draft: json.encode(small))
   wait(1s)
   always(() => readout(tab) == "Par 5", () => tab.type("Title", "A & B"))
   expect tab.attribute("Drive it", "href")?.ends_with("D3.4&title=A%20%26%20B") == true
@@ -118,7 +109,7 @@ test "a new title keeps the verdict, and goes into the link" {
 
 test "a draft that's too big says so, and the page answers while it's checked" {
   set_time_limit(180s)
-  tab = workshop_with(vast)
+  tab = open_saved("/?workshop", draft: json.encode(vast))
   wait(150ms)
   tab.click("Paint sand")
   expect tab.attribute("Paint sand", "aria-pressed") == "true" and readout(tab) == "Having a look…"
@@ -126,12 +117,16 @@ test "a draft that's too big says so, and the page answers while it's checked" {
 }
 
 test "the largest draft fits a phone" {
-  tab = workshop_with(Link { ..vast, map: vast.map.replace("o", "g") })
+  tab = open_saved("/?workshop", draft: json.encode(Link {
+    ..vast,
+    map: vast.map.replace("o", "g"),
+  }))
+
   tab.resize(340, 740)
   expect not tab.overflows_horizontally(css("html"))
 }
 
 test "random clicks and reloads never break the workshop" {
   set_time_limit(180s)
-  workshop_with(small).run_random_steps(60)
+  open_saved("/?workshop", draft: json.encode(small)).run_random_steps(60)
 }
