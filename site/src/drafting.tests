@@ -1,8 +1,8 @@
 import random
 import test_tabs { BrowserTab, css, open_blank_tab, open_tab, wait }
 import ./driving { drive, follow, heading, open_saved, orders_shown, small_link, stars_shown }
-import ./making { enter_workshop, fields, put, set_cans, small_fields, start_from }
 import ./fixtures { saved_members, small }
+import ./making { enter_workshop, fields, put, set_cans, small_fields, start_from }
 
 with test_tabs
 

@@ -76,3 +76,11 @@ pub fn open_saved(
 pub fn heading(tab: BrowserTab) -> Text { tab.texts(css(".briefing h2")).join("") }
 
 pub fn stars_shown(tab: BrowserTab) -> Int { tab.count(css(".briefing .earned")) }
+
+// Opens Routes, reads each made route's title and score, and closes it.
+pub fn listed(tab: BrowserTab) -> List<Text> {
+  tab.click("Routes")
+  (titles, scores) = (tab.texts(css(".yours b")), tab.texts(css(".yours small")))
+  tab.click("Close")
+  List.filled_by(titles.size, i => "{titles[i]}: {scores[i]}")
+}

@@ -132,3 +132,12 @@ test "the scout names the last order, and has nothing to say once the route is w
     },
   )
 }
+
+test "the scout has advice on a long haul that has gone wrong" {
+  set_time_limit(120s)
+  tab = open_link("/?haul=2027-03-07")
+  drive(tab, "NS")
+  tab.click("Hint")
+  wait(1s)
+  expect radio_says(tab) == "Scout here. You can't finish from here. Undo 1 order."
+}

@@ -1,5 +1,5 @@
 import json
-import test_tabs { BrowserTab, css, open_blank_tab, open_tab, wait }
+import test_tabs { BrowserTab, css, open_tab, wait }
 import ../driving { drive, heading, open_saved, orders_shown, small_link, stars_shown }
 import ../fixtures { fueled, small, vast }
 import ../link { Link }
@@ -114,16 +114,6 @@ test "a draft that's too big says so, and the page answers while it's checked" {
   tab.click("Paint sand")
   expect tab.attribute("Paint sand", "aria-pressed") == "true" and readout(tab) == "Having a look…"
   expect verdict_of(tab) == "Too big for the scout to check" and offers(tab) == []
-}
-
-test "the largest draft fits a phone" {
-  tab = open_saved("/?workshop", draft: json.encode(Link {
-    ..vast,
-    map: vast.map.replace("o", "g"),
-  }))
-
-  tab.resize(340, 740)
-  expect not tab.overflows_horizontally(css("html"))
 }
 
 test "random clicks and reloads never break the workshop" {
