@@ -18,8 +18,9 @@
   --panel-width: 360px;
   --heading-height: 76px; /* The briefing may be taller, but the workshop's heading never is. */
 
-  /* These two are measured, so measure again after changing the header or the radio. The second
-     is from the radio's top to just under its lowest arrow. */
+  /* These two are measured, so measure again after changing the header or the radio. The first is
+     with a mouse, and a touch screen's header is 12px taller, which README.md gives as a limit.
+     The second is from the radio's top to just under its lowest arrow. */
   --header-height: 53px;
   --radio-reach: 330px;
 
