@@ -67,6 +67,8 @@ pub fn evened_out(tanks: Tanks, places: Places) -> Tanks {
   var shared = tanks
   for done, place in places {
     invariant every earlier in places[..done] { is_even_at(shared, places, earlier) }
+
+    // Each meeting only moves fuel about.
     invariant shared.sum() == tanks.sum()
 
     shared = evened_out_at(shared, places, place)

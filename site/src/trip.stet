@@ -65,6 +65,8 @@ pub fn Trip.new(land: Desert, start: Convoy, orders: [Direction]) -> Trip {
   for given, way in orders {
     invariant trucks == played(land, start, orders[..given])
     invariant legs.map(leg => leg.way) == counted(land, start, orders[..given])
+
+    // The legs join up, and the trucks are at the end of the last.
     invariant are_legs_from(land, start, legs)
     invariant trucks == (legs.last()?.end else start)
 
